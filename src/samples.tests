@@ -1,8 +1,27 @@
 // Values that several modules' tests share.
 import ./gears { Pair, Teeth, Train }
+import ./machine { Limits, Machine, Spacing }
+import ./pitch { Pitch }
 
 pub fn two(driver: Teeth, driven: Teeth) -> Train { :two(Pair { driver, driven }) }
 
 pub fn four(a: Teeth, b: Teeth, c: Teeth, d: Teeth) -> Train {
   :four(Pair { driver: a, driven: b }, Pair { driver: c, driven: d })
+}
+
+pub fn pitch_of(text: Str) -> Pitch { pitch.parse(text) else panic("a test's pitch is valid") }
+
+// With module 1, a gear of n teeth needs n / 2 + 8 mm between its center and another shaft's.
+pub fn lathe() -> Machine {
+  Machine {
+    lead: pitch_of("3 mm"),
+    module_mm: 1,
+    shaft_diameter_mm: 12,
+    clearance_mm: 1,
+    spacing_mm: Spacing {
+      drive_to_screw: Limits { min: 50, max: 70 },
+      drive_to_stud: Limits { min: 25, max: 90 },
+      stud_to_screw: Limits { min: 20, max: 100 },
+    },
+  }
 }

@@ -1,0 +1,40 @@
+import ./samples { four, lathe, two }
+
+fn fits(train: Train) -> Bool { lathe().span_for(train) is not none }
+
+test "two gears mesh only within the limits, which count as inside" {
+  expect lathe().span_for(two(40, 60)) == 50 * distance_per_millimeter
+  expect lathe().span_for(two(60, 80)) == 70 * distance_per_millimeter
+  expect not fits(two(40, 59)) and not fits(two(61, 80))
+}
+
+test "a gear can be too small to keep its partner off its shaft" {
+  expect fits(two(16, 100)) and not fits(two(15, 100))
+  expect fits(two(100, 16)) and not fits(two(100, 15))
+}
+
+test "each pair of four has its own limits" {
+  expect fits(four(25, 25, 30, 60)) and not fits(four(24, 25, 30, 60))
+  expect fits(four(90, 90, 60, 60)) and not fits(four(91, 90, 60, 60))
+  expect fits(four(40, 20, 20, 20)) and not fits(four(50, 20, 20, 19))
+  expect fits(four(60, 60, 100, 100)) and not fits(four(60, 60, 100, 101))
+}
+
+test "the shafts are set as far apart as four gears and the limits allow" {
+  expect lathe().span_for(four(30, 30, 30, 30)) == 60 * distance_per_millimeter
+  expect lathe().span_for(four(40, 40, 40, 40)) == 70 * distance_per_millimeter
+}
+
+test "four gears have to reach from the drive shaft to the lead screw" {
+  expect fits(four(25, 25, 25, 25)) and not fits(four(25, 25, 25, 24))
+}
+
+test "the stud's gears have to clear the drive shaft and the lead screw" {
+  expect fits(four(30, 40, 54, 60)) and not fits(four(30, 40, 55, 60))
+  expect fits(four(60, 54, 40, 30)) and not fits(four(60, 55, 40, 30))
+}
+
+test "the end gears have to clear each other's shafts" {
+  expect fits(four(124, 40, 50, 50)) and not fits(four(125, 40, 50, 50))
+  expect fits(four(50, 50, 40, 124)) and not fits(four(50, 50, 40, 125))
+}
