@@ -1,7 +1,8 @@
 // Values that several modules' tests share.
 import ./gears { Pair, Teeth, Train }
-import ./machine { Limits, Machine, Spacing }
+import ./machine { Length, Limits, Machine, Spacing }
 import ./pitch { Pitch }
+import ./threads { Thread, Tolerance }
 
 pub fn two(driver: Teeth, driven: Teeth) -> Train { :two(Pair { driver, driven }) }
 
@@ -24,4 +25,8 @@ pub fn lathe() -> Machine {
       stud_to_screw: Limits { min: 20, max: 100 },
     },
   }
+}
+
+pub fn thread(text: Str, length_mm: Length = 100, tolerance_mm: Tolerance = 0) -> Thread {
+  Thread { name: text, pitch: pitch_of(text), length_mm, tolerance_mm }
 }

@@ -1,0 +1,107 @@
+// The threads that customers want, and how accurately a train cuts one. Nothing here is rounded.
+import big { Integer }
+import ./gears { Train }
+import ./machine { Length, Millimeters }
+import ./pitch { Pitch }
+
+pub type Tolerance = Millimeters where it >= 0, "can't be negative"
+
+pub data Thread {
+  name: Text,
+  pitch: Pitch,
+  length_mm: Length,
+  tolerance_mm: Tolerance = 0,  // the most error that's allowed over the whole length
+}
+
+// A number of millimeters.
+pub data Fraction { numerator: Integer, denominator: Integer }
+
+pub type Accuracy = exact | approximate
+
+pub data Cut {
+  accuracy: Accuracy,
+  pitch: Fraction,
+  error: Fraction,  // how far the last turn is from where it should be, positive if it's too far
+}
+
+spec fn drivers(train: Train) -> Int {
+  match train {
+    :two(pair) => pair.driver
+    :four(first, second) => first.driver * second.driver
+  }
+}
+
+spec fn driven(train: Train) -> Int {
+  match train {
+    :two(pair) => pair.driven
+    :four(first, second) => first.driven * second.driven
+  }
+}
+
+// The train's ratio is drivers / driven, and the ratio that's needed is pitch / lead. These two are
+// their numerators, once they have the same denominator.
+spec fn given(lead: Pitch, thread: Thread, train: Train) -> Int {
+  drivers(train) * lead.numerator * thread.pitch.denominator
+}
+
+spec fn needed(lead: Pitch, thread: Thread, train: Train) -> Int {
+  driven(train) * lead.denominator * thread.pitch.numerator
+}
+
+pub spec fn has_equal_ratios(lead: Pitch, thread: Thread, train: Train) -> Bool {
+  given(lead, thread, train) == needed(lead, thread, train)
+}
+
+// Whether the error is length * (given - needed) / needed.
+pub spec fn is_error_of(error: Fraction, lead: Pitch, thread: Thread, train: Train) -> Bool {
+  difference = given(lead, thread, train) - needed(lead, thread, train)
+  error.numerator.value() == difference * thread.length_mm.units
+    and error.denominator.value() == needed(lead, thread, train) * 1_000_000
+}
+
+pub spec fn is_within_tolerance(lead: Pitch, thread: Thread, train: Train) -> Bool {
+  difference = given(lead, thread, train) - needed(lead, thread, train)
+  allowed = needed(lead, thread, train) * thread.tolerance_mm.units
+  -allowed <= difference * thread.length_mm.units <= allowed
+}
+
+// Returns what the train cuts, or none if that's outside the thread's tolerance.
+pub fn Thread.cut_with(self, lead: Pitch, train: Train) -> Cut? {
+  claim (result is not none) == is_within_tolerance(lead, self, train)
+  claim if result is some(cut) {
+    (cut.accuracy is :exact) == has_equal_ratios(lead, self, train)
+  }
+
+  claim if result is some(cut) { is_error_of(cut.error, lead, self, train) }
+
+  // The harm: a customer who allows no error is never given any.
+  claim if result is some(cut) and @tolerance_mm == 0 { cut.accuracy is :exact }
+
+  (top, bottom) = ratio(train)
+  cut_pitch = Fraction {
+    numerator: Integer.from_int(top).mul_int(lead.numerator),
+    denominator: Integer.from_int(bottom).mul_int(lead.denominator),
+  }
+
+  wanted = cut_pitch.denominator.mul_int(@pitch.numerator)
+  difference = cut_pitch.numerator.mul_int(@pitch.denominator).sub(wanted)
+  prove wanted.value() == needed(lead, self, train)
+  prove difference.value() == given(lead, self, train) - needed(lead, self, train)
+
+  drift = difference.mul_int(@length_mm.units)
+  if drift.abs().compare(wanted.mul_int(@tolerance_mm.units)) > 0 { return none }
+
+  Cut {
+    accuracy: if difference.is_zero() { :exact } else { :approximate },
+    pitch: cut_pitch,
+    error: Fraction { numerator: drift, denominator: wanted.mul_int(Millimeters(1).units) },
+  }
+}
+
+// How many turns the lead screw makes, for how many of the drive shaft.
+fn ratio(train: Train) -> (Int, Int) {
+  match train {
+    :two(pair) => (pair.driver, pair.driven)
+    :four(first, second) => (first.driver * second.driver, first.driven * second.driven)
+  }
+}
