@@ -30,3 +30,21 @@ pub fn lathe() -> Machine {
 pub fn thread(text: Str, length_mm: Length = 100, tolerance_mm: Tolerance = 0) -> Thread {
   Thread { name: text, pitch: pitch_of(text), length_mm, tolerance_mm }
 }
+
+pub const job_json = `
+  {
+    "machine": {
+      "lead": "3 mm", "module_mm": 1, "shaft_diameter_mm": 12, "clearance_mm": 1,
+      "spacing_mm": {
+        "drive_to_screw": { "min": 50, "max": 70 },
+        "drive_to_stud": { "min": 25, "max": 90 },
+        "stud_to_screw": { "min": 20, "max": 100 }
+      }
+    },
+    "gears": [20, 40, 40, 60, 80],
+    "threads": [
+      { "name": "M10", "pitch": "1.5 mm", "length_mm": 100 },
+      { "name": "1/4 UNC", "pitch": "20 tpi", "length_mm": 25.4, "tolerance_mm": 0.02 }
+    ]
+  }
+  `

@@ -1,0 +1,38 @@
+import ./samples { job_json, lathe, thread }
+
+fn refusal(from: Str, to: Str) -> Text {
+  _ = parse(job_json.replace(from, to)) catch e { return "{e}" }
+  "accepted"
+}
+
+test "a job is read" {
+  expect parse(job_json) == Job {
+    machine: lathe(),
+    gears: [20, 40, 40, 60, 80],
+    threads: [
+      Thread { ..thread("1.5 mm"), name: "M10" },
+      Thread { ..thread("20 tpi", 25.4, 0.02), name: "1/4 UNC" },
+    ],
+  }
+}
+
+test "a mistake is refused with its place" {
+  expect refusal("[20,", "[0,") == `"gears[0]": must be 1 to 65535`
+  expect refusal("20 tpi", "20")
+    == `"threads[1].pitch": must be a pitch above 0, such as 1.25 mm, 3/16 in or 13 tpi`
+  expect refusal("25.4", "0") == `"threads[1].length_mm": must be above 0`
+  expect refusal("0.02", "-0.02") == `"threads[1].tolerance_mm": can't be negative`
+  expect refusal(`"max": 70`, `"max": 49`)
+    == `"machine.spacing_mm.drive_to_screw": has a min that's above its max`
+  expect refusal(`, "clearance_mm": 1`, "") == `"machine.clearance_mm": is needed`
+  expect refusal("tolerance_mm", "tolerence_mm").contains("Did you mean tolerance_mm?")
+  expect refusal("0.02", "0.0000001").starts_with(`"threads[1].tolerance_mm": `)
+}
+
+test "a damaged job is read or refused, with no panic" (position: u16, new_byte: u8?) {
+  var source = copy job_json.bytes
+  index = Int(position) % source.size
+  if new_byte is some(byte) { source[index] = byte } else { source.truncate(index) }
+  _ = parse(source) catch _ { return }
+  expect new_byte is not none
+}
