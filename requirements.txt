@@ -1,0 +1,1 @@
+# The matcher uses only Python's standard library.

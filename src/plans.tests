@@ -1,0 +1,53 @@
+import ./samples { four, lathe, thread, two }
+import ./threads { Thread }
+
+fn job_for(wanted: Thread, inventory: [Teeth]) -> Job {
+  Job { machine: lathe(), gears: inventory, threads: [wanted] }
+}
+
+fn best(wanted: Thread, inventory: [Teeth]) -> Train? {
+  Plan(job_for(wanted, inventory)).setups[0]?.train
+}
+
+test "two gears are preferred to four that are as accurate" {
+  expect best(thread("1.5 mm"), [20, 30, 30, 40, 80]) == two(40, 80)
+}
+
+test "four gears are used where two can't mesh" {
+  expect best(thread("1.5 mm"), [20, 30, 30, 40]) == four(20, 30, 30, 40)
+}
+
+test "a gear isn't used twice unless there are two" {
+  expect best(thread("3 mm"), [50]) is none
+  expect best(thread("3 mm"), [50, 50]) == two(50, 50)
+  expect best(thread("1.5 mm"), [20, 30, 40]) is none
+}
+
+test "an exact train that collides loses to an approximate one that doesn't" {
+  // 15 / 90 is exact, but the 90 would come within half a millimeter of the drive shaft.
+  expect best(thread("0.5 mm", 10, 0.2), [15, 90, 17, 101]) == two(17, 101)
+  expect best(thread("0.5 mm"), [15, 90, 17, 101]) is none
+}
+
+test "an error that equals the tolerance is found" {
+  expect best(thread(each("2.5 mm", "3.75 mm"), 10, 2), [50, 50]) == two(50, 50)
+  expect best(thread(each("2.5 mm", "3.75 mm"), 10, 1.999999), [50, 50]) is none
+}
+
+test "a job may have no gears, or no threads" {
+  expect best(thread("1 mm"), []) is none
+  expect Plan(Job { machine: lathe(), gears: [40, 80], threads: [] }).setups.is_empty()
+}
+
+test "a wrong answer from Python is refused" {
+  answer: List<Train?> = each(
+    [four(20, 40, 40, 40)],  // There's only one 40.
+    [two(20, 40)],           // These can't reach each other.
+    [two(80, 40)],           // This cuts 6 mm.
+    [],
+    [none, none],
+  )
+
+  Matcher.best_trains.answer_next(:ok(answer))
+  expect Plan(job_for(thread("1.5 mm"), [20, 40, 80])) fails WrongAnswer {}
+}

@@ -1,0 +1,33 @@
+// The check that stands between the matcher's answers and the chart. Nothing can be proved about
+// Python, so a train that it proposes becomes a Setup only by passing this.
+import ./gears { Teeth, Train }
+import ./machine { Distance, Machine }
+import ./threads { Cut, Thread }
+
+pub data Setup {
+  train: Train,
+  span: Distance,  // from the drive shaft to the lead screw
+  cut: Cut,
+}
+
+pub spec fn is_sound(setup: Setup, lathe: Machine, inventory: [Teeth], thread: Thread) -> Bool {
+  gears.can_supply(inventory, setup.train)
+    and machine.fits_at(lathe, setup.train, setup.span)
+    and threads.is_within_tolerance(lathe.lead, thread, setup.train)
+    and threads.is_error_of(setup.cut.error, lathe.lead, thread, setup.train)
+    and (setup.cut.accuracy is :exact) == threads.has_equal_ratios(lathe.lead, thread, setup.train)
+}
+
+// The matcher gave an answer that breaks a rule, which is a bug in it.
+pub data WrongAnswer {}
+
+pub fn checked(train: Train, lathe: Machine, inventory: [Teeth], thread: Thread) -> Setup {
+  claim if succeeds {
+    result.train == train and is_sound(result, lathe, inventory, thread)
+  }
+
+  if not train.is_in_stock(inventory) { fail WrongAnswer {} }
+  span = lathe.span_for(train) else fail WrongAnswer {}
+  cut = thread.cut_with(lathe.lead, train) else fail WrongAnswer {}
+  Setup { train, span, cut }
+}
