@@ -1,0 +1,91 @@
+// The setup chart, as plain text.
+import big { Integer }
+import unicode
+import ./machine { Distance, Machine }
+import ./plans { Plan }
+import ./setups { Setup }
+import ./threads { Fraction, Thread }
+
+table Column     | title: Str    | align: unicode.Align {
+  thread         | "Thread"      | :left
+  pitch          | "Pitch"       | :left
+  length         | "Length"      | :right
+  accuracy       | "Match"       | :left
+  a              | "A"           | :right
+  b              | "B"           | :right
+  c              | "C"           | :right
+  d              | "D"           | :right
+  cuts           | "Cuts"        | :right
+  error          | "Error"       | :right
+  drive_to_stud  | "Drive-stud"  | :right
+  stud_to_screw  | "Stud-screw"  | :right
+  drive_to_screw | "Drive-screw" | :right
+}
+
+const legend = """
+  A is on the drive shaft, B and C are on the stud, and D is on the lead screw.
+  Two gears turn the screw the other way from four, so set the reverser to suit.
+  Lengths are in mm. Error is over the whole length, and + means too long.
+  """
+
+pub fn render(plan: Plan) -> Text {
+  rows = List.filled_by(plan.setups.size, index => {
+    row(plan.job.machine, plan.job.threads[index], plan.setups[index])
+  })
+
+  "Setup chart for a lead of {plan.job.machine.lead}\n\n{tabulate(rows)}\n{legend}\n"
+}
+
+fn tabulate(rows: [List<Text>]) -> Text {
+  titles = Column.all.map(column => Text(column.title))
+  unicode.format_table([titles] + rows, Column.all.map(column => column.align))
+}
+
+fn row(lathe: Machine, thread: Thread, found: Setup?) -> List<Text> {
+  length = thread.length_mm.text().without_trailing_zeros()
+  wanted: List<Text> = [thread.name, "{thread.pitch}", length]
+  setup = found else return wanted + ["missing"]
+
+  // A train of two has no stud, so its gears are A and D.
+  (a, b, c, d, from_drive, from_screw): (Text, Text, Text, Text, Text, Text) = match setup.train {
+    :two(pair) => ("{pair.driver}", "-", "-", "{pair.driven}", "-", "-")
+    :four(first, second) => (
+      "{first.driver}",
+      "{first.driven}",
+      "{second.driver}",
+      "{second.driven}",
+      distance_text(lathe.center_distance(first)),
+      distance_text(lathe.center_distance(second)),
+    )
+  }
+
+  wanted
+    + [setup.cut.accuracy.name, a, b, c, d]
+    + [decimal_text(setup.cut.pitch, 6, :half_up), error_text(setup.cut.error)]
+    + [from_drive, from_screw, distance_text(setup.span)]
+}
+
+// An error is rounded away from zero, so that it never looks smaller than it is.
+fn error_text(error: Fraction) -> Text {
+  if error.numerator.is_zero() { return "0" }
+  digits = decimal_text(error, 6, :up)
+  if error.numerator.negative { digits } else { "+{digits}" }
+}
+
+// Seven places show any Distance exactly.
+fn distance_text(distance: Distance) -> Text {
+  millimeters = Fraction {
+    numerator: Integer.from_i128(distance),
+    denominator: Integer.from_int(machine.distance_per_millimeter),
+  }
+
+  decimal_text(millimeters, 7, :half_up).without_trailing_zeros()
+}
+
+fn decimal_text(value: Fraction, places: Size, rounding: Round) -> Text {
+  scaled = value.numerator.mul(Integer.from_int(10).pow(places))
+  units = scaled.div_rounded(value.denominator, rounding) else panic("a denominator is above 0")
+  digits = units.abs().decimal().pad_start(places + 1, '0')
+  point = digits.size - places
+  "{if units.negative { "-" } else { "" }}{digits[..point]}.{digits[point..]}"
+}
