@@ -1,3 +1,4 @@
+import ./model { SmallJob }
 import ./samples { four, lathe, thread, two }
 import ./threads { Thread }
 
@@ -50,4 +51,10 @@ test "a wrong answer from Python is refused" {
 
   Matcher.best_trains.answer_next(:ok(answer))
   expect Plan(job_for(thread("1.5 mm"), [20, 40, 80])) fails WrongAnswer {}
+}
+
+test "each thread gets the train that trying every arrangement finds" (small: SmallJob) {
+  job = small.job()
+  expect Plan(job).setups.map(setup => setup?.train.gears())
+    == job.threads.map(wanted => model.best(job.machine, job.gears, wanted)?.gears)
 }

@@ -1,0 +1,137 @@
+// A slow and obvious selector, and small jobs to compare it on. It calls none of the program's
+// logic.
+import ./gears { Teeth }
+import ./jobs { Job }
+import ./machine { Length, Limits, Machine, Millimeters, Spacing }
+import ./pitch { Pitch }
+import ./threads { Thread }
+
+// A train that works. Its error is error_top / error_bottom of the thread's length.
+pub data Candidate { gears: List<Teeth>, error_top: Int, error_bottom: Int }
+
+// Takes each gear from a different place in the inventory, so that no copy is used twice.
+fn arrangements(inventory: [Teeth]) -> List<List<Teeth>> {
+  var found = List<List<Teeth>>()
+  for i, a in inventory {
+    for j, b in inventory {
+      if j == i { continue }
+      found.push([a, b])
+      for k, c in inventory {
+        for l, d in inventory {
+          if k != i and k != j and l != i and l != j and l != k { found.push([a, b, c, d]) }
+        }
+      }
+    }
+  }
+
+  found
+}
+
+// A small job's lengths are all halves of a millimeter, so its floats are exact.
+fn is_within(limits: Limits, distance: F64) -> Bool {
+  F64(limits.min) <= distance <= F64(limits.max)
+}
+
+// `apart[i][j]` is the distance between shafts i and j, and `shafts` says which each gear is on.
+fn is_clear(lathe: Machine, train: [Teeth], shafts: [Int], apart: [List<F64>]) -> Bool {
+  for index, teeth in train {
+    outside_diameter = F64(lathe.module_mm) * F64(teeth + 2)
+    for other, distance in apart[shafts[index]] {
+      gap = distance - outside_diameter / 2 - F64(lathe.shaft_diameter_mm) / 2
+      if other != shafts[index] and gap < F64(lathe.clearance_mm) { return false }
+    }
+  }
+
+  true
+}
+
+fn fits(lathe: Machine, train: [Teeth]) -> Bool {
+  spacing = lathe.spacing_mm
+  first = F64(lathe.module_mm) * F64(train[0] + train[1]) / 2
+  if train.size == 2 {
+    return is_within(spacing.drive_to_screw, first)
+      and is_clear(lathe, train, [0, 1], [[0.0, first], [first, 0.0]])
+  }
+
+  second = F64(lathe.module_mm) * F64(train[2] + train[3]) / 2
+  if not is_within(spacing.drive_to_stud, first) { return false }
+  if not is_within(spacing.stud_to_screw, second) { return false }
+
+  var span = F64(spacing.drive_to_screw.min)
+  while span <= F64(spacing.drive_to_screw.max) {
+    apart: List<List<F64>> = [[0.0, first, span], [first, 0.0, second], [span, second, 0.0]]
+    is_triangle = (first - second).abs() <= span <= first + second
+    if is_triangle and is_clear(lathe, train, [0, 1, 1, 2], apart) { return true }
+    span += 0.25
+  }
+
+  false
+}
+
+fn Candidate.beats(self, other: Candidate) -> Bool {
+  (@error_top * other.error_bottom, @gears.size, @gears.sum(), @gears)
+    < (other.error_top * @error_bottom, other.gears.size, other.gears.sum(), other.gears)
+}
+
+pub fn best(lathe: Machine, inventory: [Teeth], thread: Thread) -> Candidate? {
+  var winner: Candidate? = none
+  for train in arrangements(inventory) {
+    var cut = lathe.lead.numerator * thread.pitch.denominator
+    var wanted = lathe.lead.denominator * thread.pitch.numerator
+    for index, teeth in train {
+      if index % 2 == 0 { cut *= teeth } else { wanted *= teeth }
+    }
+
+    candidate = Candidate { gears: train, error_top: (cut - wanted).abs(), error_bottom: wanted }
+    if thread.length_mm * candidate.error_top > thread.tolerance_mm * wanted { continue }
+    if winner is some(rival) and not candidate.beats(rival) { continue }
+    if fits(lathe, train) { winner = candidate }
+  }
+
+  winner
+}
+
+// Small jobs use few round numbers, so that copies, ties and exact matches are common.
+type Step = Int where 0 <= it <= 8
+
+pub data SmallThread { top: Step, bottom: Step, tolerance: Step }
+
+pub data SmallJob {
+  gears: [Step?; 6],
+  threads: [SmallThread; 4],
+  is_coarse: Bool,
+  shaft: Step,
+  limits: [(Step, Step); 3],
+}
+
+fn limits_of(steps: (Step, Step)) -> Limits {
+  least = 10 + 5 * steps.0
+  Limits { min: Length(least), max: Length(least + 10 * (8 - steps.1)) }
+}
+
+fn SmallThread.thread(self) -> Thread {
+  Thread {
+    name: "",
+    pitch: Pitch { numerator: @top + 1, denominator: @bottom + 1, written: "" },
+    length_mm: 20,
+    tolerance_mm: Millimeters.units(250_000) * (@tolerance * @tolerance),
+  }
+}
+
+pub fn SmallJob.job(self) -> Job {
+  Job {
+    machine: Machine {
+      lead: Pitch { numerator: 3, denominator: 2, written: "" },
+      module_mm: if @is_coarse { 1.5 } else { 1 },
+      shaft_diameter_mm: Length(4 + 2 * @shaft),
+      clearance_mm: 1,
+      spacing_mm: Spacing {
+        drive_to_screw: limits_of(@limits[0]),
+        drive_to_stud: limits_of(@limits[1]),
+        stud_to_screw: limits_of(@limits[2]),
+      },
+    },
+    gears: @gears.filter_map(step => Teeth(20 + 5 * try step)),
+    threads: @threads.map(small => small.thread()),
+  }
+}
