@@ -4,10 +4,13 @@ import ./gears { Teeth }
 import ./machine { Machine }
 import ./threads { Thread }
 
+pub data TeethRange { min: Teeth, max: Teeth } where min <= max, "has a min that's above its max"
+
 pub data Job {
   machine: Machine,
   gears: List<Teeth>,  // an item for each copy
   threads: List<Thread>,
+  extra_gear: TeethRange = TeethRange { min: 1, max: gears.max_teeth },  // what may be recommended
 }
 
 Job is Json

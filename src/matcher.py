@@ -1,7 +1,8 @@
 """Matches gear ratios to threads, in exact fractions. This is the Python side of matcher.stet."""
 from bisect import bisect_left, bisect_right
-from collections import Counter
+from collections import Counter, defaultdict
 from fractions import Fraction
+from itertools import chain
 from math import prod
 
 from stet import Train
@@ -21,10 +22,16 @@ def lacking(pairs, stock):
     return [teeth for teeth in set(gears) for _ in range(gears.count(teeth) - stock[teeth])]
 
 
-def target_of(thread, lead):
-    """Returns the ratio that cuts the thread exactly, and how far from it a ratio may be."""
-    ratio = Fraction(thread.pitch.numerator, thread.pitch.denominator) / Fraction(lead.numerator, lead.denominator)
-    return ratio, ratio * Fraction(thread.tolerance_mm) / Fraction(thread.length_mm)
+class Window:
+    """The ratio that cuts a thread exactly, and the ratios from low to high that are close enough."""
+
+    def __init__(self, thread, lead):
+        pitch = Fraction(thread.pitch.numerator, thread.pitch.denominator)
+        self.ratio = pitch / Fraction(lead.numerator, lead.denominator)
+        self.allow(self.ratio * Fraction(thread.tolerance_mm) / Fraction(thread.length_mm))
+
+    def allow(self, error):
+        self.low, self.high = self.ratio - error, self.ratio + error
 
 
 class SortedPairs:
@@ -45,24 +52,26 @@ class SortedPairs:
 
 
 class Choice:
-    """The best train that fits, of those offered so far. Only a ratio from low to high can improve on it."""
+    """The best train that fits, of those offered so far."""
 
-    def __init__(self, ratio, slack, fits):
+    def __init__(self, ratio, fits):
         self.ratio, self.fits = ratio, fits
-        self.low, self.high = ratio - slack, ratio + slack
-        self.train = self.rank = None
+        self.train = self.rank = self.error = None
 
     def offer(self, pairs):
+        """Returns whether the pairs became the best train."""
         gears = gears_of(pairs)
         error = abs(ratio_of(*pairs) - self.ratio)
         rank = (error, len(gears), sum(gears), gears)
         if self.rank is not None and rank >= self.rank:
-            return
+            return False
 
         train = Train.two(*pairs) if len(pairs) == 1 else Train.four(*pairs)
-        if self.fits(train):
-            self.train, self.rank = train, rank
-            self.low, self.high = self.ratio - error, self.ratio + error
+        if not self.fits(train):
+            return False
+
+        self.train, self.rank, self.error = train, rank, error
+        return True
 
 
 class Places:
@@ -76,22 +85,51 @@ def twos(window, direct):
     return ((pair,) for pair in direct.between(window.low, window.high))
 
 
-def fours(window, firsts, seconds):
-    """Yields the trains whose ratios are in the window, which the caller may narrow as it goes."""
-    for ratio, first in firsts:
-        for second in seconds.between(window.low / ratio, window.high / ratio):
-            yield first, second
+def combinations(window, pairs, partners):
+    """Yields each pair and partner whose joint ratio is in the window, which the caller may narrow as it goes."""
+    for ratio, pair in pairs:
+        for partner in partners.between(window.low / ratio, window.high / ratio):
+            yield pair, partner
+
+
+def owned_trains(window, owned):
+    return chain(twos(window, owned.direct), combinations(window, owned.first, owned.second))
+
+
+def trains_with_new_size(window, owned, new):
+    """There are many more new pairs than owned ones, so it's always the new half that's looked up."""
+    yield from twos(window, new.direct)
+    yield from combinations(window, owned.first, new.second)
+    for second, first in combinations(window, owned.second, new.first):
+        yield first, second
 
 
 def best_trains(search, fits):
     stock, owned = Counter(search.inventory), Places(search.meshes)
 
     def best_train(thread):
-        choice = Choice(*target_of(thread, search.lead), fits)
-        for trains in twos(choice, owned.direct), fours(choice, owned.first, owned.second):
-            for pairs in trains:
-                if not lacking(pairs, stock):
-                    choice.offer(pairs)
+        window = Window(thread, search.lead)
+        choice = Choice(window.ratio, fits)
+        for pairs in owned_trains(window, owned):
+            if not lacking(pairs, stock) and choice.offer(pairs):
+                window.allow(choice.error)
         return choice.train
 
     return [best_train(thread) for thread in search.threads]
+
+
+def best_trains_by_extra(search, extras, fits):
+    stock, owned, new = Counter(search.inventory), Places(search.meshes), Places(extras.meshes)
+    trains = defaultdict(lambda: [None] * len(search.threads))
+    for index, thread in enumerate(search.threads):
+        window = Window(thread, search.lead)
+        choices = defaultdict(lambda: Choice(window.ratio, fits))
+
+        # The extra gear is either another copy of a size that's owned, or a new size.
+        for pairs in chain(owned_trains(window, owned), trains_with_new_size(window, owned, new)):
+            match lacking(pairs, stock):
+                case [extra] if extras.sizes.min <= extra <= extras.sizes.max:
+                    if choices[extra].offer(pairs):
+                        trains[extra][index] = choices[extra].train
+
+    return dict(trains)

@@ -1,7 +1,7 @@
 // A slow and obvious selector, and small jobs to compare it on. It calls none of the program's
 // logic.
 import ./gears { Teeth }
-import ./jobs { Job }
+import ./jobs { Job, TeethRange }
 import ./machine { Length, Limits, Machine, Millimeters, Spacing }
 import ./pitch { Pitch }
 import ./threads { Thread }
@@ -133,5 +133,6 @@ pub fn SmallJob.job(self) -> Job {
     },
     gears: @gears.filter_map(step => Teeth(20 + 5 * try step)),
     threads: @threads.map(small => small.thread()),
+    extra_gear: TeethRange { min: 22, max: 50 },
   }
 }

@@ -1,9 +1,9 @@
 // A job, with the best setup for each of its threads.
-import ./gears { Pair, Teeth, Train }
+import ./gears { Train }
 import ./jobs { Job }
-import ./machine { Machine }
-import ./matcher { Matcher, Meshes, Search }
+import ./matcher { Matcher, Search }
 import ./setups { Setup, WrongAnswer }
+import ./threads { Thread }
 
 // `setups` has an item for each of the job's threads, which is none if the thread is missing.
 pub type Plan { pub readonly job: Job, pub readonly setups: List<Setup?> }
@@ -20,20 +20,12 @@ spec fn are_sound(found: [Setup?], job: Job) -> Bool {
 pub fn Plan.new(job: Job) -> Plan {
   claim if succeeds { result.job == job }
 
-  sizes = Set.of(job.gears).keys()
-  search = Search {
-    lead: job.machine.lead,
-    threads: job.threads,
-    inventory: job.gears,
-    meshes: meshes_among(all_pairs(sizes, sizes), job.machine),
-  }
-
-  trains = Matcher.best_trains(search, train => job.machine.span_for(train) is not none)
-  Plan { job, setups: checked_setups(trains, job) }
+  trains = Matcher.best_trains(Search(job), train => job.machine.span_for(train) is not none)
+  Plan.checked(job, trains)
 }
 
-fn checked_setups(trains: [Train?], job: Job) -> List<Setup?> {
-  claim if succeeds { are_sound(result, job) }
+pub fn Plan.checked(job: Job, trains: [Train?]) -> Plan {
+  claim if succeeds { result.job == job }
 
   if trains.size != job.threads.size { fail WrongAnswer {} }
   var found = List<Setup?>()
@@ -45,18 +37,18 @@ fn checked_setups(trains: [Train?], job: Job) -> List<Setup?> {
     }
   }
 
-  found
+  Plan { job, setups: found }
 }
 
-fn all_pairs(drivers: [Teeth], followers: [Teeth]) -> List<Pair> {
-  drivers.flat_map(driver => followers.map(driven => Pair { driver, driven }))
-}
-
-fn meshes_among(pairs: [Pair], lathe: Machine) -> Meshes {
-  spacing = lathe.spacing_mm
-  Meshes {
-    direct: pairs.filter(pair => lathe.can_mesh(pair, spacing.drive_to_screw)),
-    first: pairs.filter(pair => lathe.can_mesh(pair, spacing.drive_to_stud)),
-    second: pairs.filter(pair => lathe.can_mesh(pair, spacing.stud_to_screw)),
+pub fn Plan.missing_threads(self) -> List<Thread> {
+  var missing = List<Thread>()
+  for index, thread in @job.threads {
+    if @setups[index] is none { missing.push(thread) }
   }
+
+  missing
 }
+
+pub fn Plan.possible_count(self) -> Int { @setups.count(setup => setup is not none) }
+
+pub fn Plan.exact_count(self) -> Int { @setups.count(setup => setup?.cut.accuracy == :exact) }

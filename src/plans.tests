@@ -1,6 +1,6 @@
+import ./gears { Teeth }
 import ./model { SmallJob }
 import ./samples { four, lathe, thread, two }
-import ./threads { Thread }
 
 fn job_for(wanted: Thread, inventory: [Teeth]) -> Job {
   Job { machine: lathe(), gears: inventory, threads: [wanted] }

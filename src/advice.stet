@@ -1,0 +1,55 @@
+// Which one gear to add, so that the most missing threads become possible.
+import ./gears { Teeth }
+import ./jobs { Job }
+import ./matcher { Extras, Matcher, Search }
+import ./plans { Plan }
+import ./setups
+
+// The plan is for just the threads that were missing, with the extra gear in its inventory.
+pub data Advice { extra: Teeth, plan: Plan }
+
+spec fn adds_one_gear(advice: Advice, job: Job) -> Bool {
+  advice.plan.job.machine == job.machine
+    and advice.plan.job.gears == job.gears + [advice.extra]
+    and job.extra_gear.min <= advice.extra <= job.extra_gear.max
+}
+
+// Returns none if no thread is missing, or if no one gear would help.
+pub fn recommend(plan: Plan) -> Advice? {
+  claim if succeeds and result is some(advice) {
+    adds_one_gear(advice, plan.job)
+      and advice.plan.job.threads == plan.missing_threads()
+      and advice.plan.possible_count() > 0
+  }
+
+  job = Job { ..plan.job, threads: plan.missing_threads() }
+  if job.threads.is_empty() { return none }
+
+  proposals = Matcher.best_trains_by_extra(Search(job), Extras(job), train => {
+    job.machine.span_for(train) is not none
+  })
+
+  var options = List<Advice>()
+  for extra, trains in proposals {
+    if not (job.extra_gear.min <= extra <= job.extra_gear.max) { fail setups.WrongAnswer {} }
+    enlarged = Job { ..copy job, gears: copy job.gears + [extra] }
+    options.push(Advice { extra, plan: Plan.checked(enlarged, trains) })
+  }
+
+  most_helpful(options)
+}
+
+// A tie goes to the gear that cuts more threads exactly, and then to the smaller one.
+fn most_helpful(options: [Advice]) -> Advice? {
+  claim (result is none) == options.all(option => option.plan.possible_count() == 0)
+  claim if result is some(chosen) {
+    options.has(chosen)
+      and options.all(option => option.plan.possible_count() <= chosen.plan.possible_count())
+  }
+
+  best = try options.max_by(option => {
+    (option.plan.possible_count(), option.plan.exact_count(), -option.extra)
+  })
+
+  if best.plan.possible_count() > 0 { best } else { none }
+}

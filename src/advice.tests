@@ -1,0 +1,66 @@
+import ./gears { Train }
+import ./jobs { TeethRange }
+import ./model { SmallJob }
+import ./samples { lathe, thread, two }
+
+fn job_for(pitches: [Str], inventory: [Teeth]) -> Job {
+  Job { machine: lathe(), gears: inventory, threads: pitches.map(pitch => thread(pitch)) }
+}
+
+fn extra_for(job: Job) -> Teeth? { recommend(Plan(job))?.extra }
+
+test "inch threads on a metric screw call for the 127" {
+  expect extra_for(job_for(["20 tpi", "10 tpi"], [24, 48, 60, 120])) == 127
+}
+
+test "a gear that would collide isn't recommended" {
+  // 20 / 100 * 127 / 60 is exact, but the 127 would hit the drive shaft.
+  expect extra_for(job_for(["20 tpi", "10 tpi"], [20, 40, 60, 100])) is none
+}
+
+test "the extra gear may be a second copy" { expect extra_for(job_for(["3 mm"], [50])) == 50 }
+
+test "a gear that gives two threads beats a smaller one that gives one" {
+  expect extra_for(job_for(["6 mm", "1.5 mm", "4.5 mm"], [40])) == 80
+}
+
+test "a tie goes to the gear that's exact, and then to the smaller" {
+  expect extra_for(Job { ..job_for([], [40]), threads: [thread("1.5 mm", 10, 1)] }) == 80
+  expect extra_for(job_for(["6 mm", "4.5 mm"], [40])) == 60
+}
+
+test "only a gear in the given range is recommended" {
+  job = job_for(["6 mm", "4.5 mm"], [40])
+  expect extra_for(Job { ..job, extra_gear: TeethRange { min: 80, max: 80 } }) == 80
+  expect extra_for(Job { ..job, extra_gear: TeethRange { min: 61, max: 79 } }) is none
+}
+
+test "there's no advice if nothing is missing, or if one gear isn't enough" {
+  expect extra_for(job_for(["1.5 mm"], [40, 80])) is none
+  expect extra_for(job_for(["1.5 mm"], [])) is none
+}
+
+test "wrong advice from Python is refused" {
+  job = Job { ..job_for(["3 mm"], [40]), extra_gear: TeethRange { min: 50, max: 90 } }
+  (extra, train): (Teeth, Train) = each((50, two(50, 50)), (40, two(40, 40)), (60, two(40, 60)))
+  Matcher.best_trains_by_extra.answer_next(:ok(Map.of_pairs([(extra, [some(train)])])))
+  expect extra_for(job) fails setups.WrongAnswer {}
+}
+
+test "the advice is what trying every extra gear finds" (small: SmallJob) {
+  job = small.job()
+  missing = job.threads.filter(wanted => model.best(job.machine, job.gears, wanted) is none)
+  var expected: (Teeth, List<List<Teeth>?>)? = none, best_score = (0, 0)
+  for extra in job.extra_gear.min..=job.extra_gear.max {
+    found = missing.map(wanted => model.best(job.machine, job.gears + [extra], wanted))
+    score = (found.count(one => one is not none), found.count(one => one?.error_top == 0))
+    if score > best_score {
+      best_score = score
+      expected = (extra, found.map(one => one?.gears))
+    }
+  }
+
+  expect recommend(Plan(job)).map(advice => {
+    (advice.extra, advice.plan.setups.map(setup => setup?.train.gears()))
+  }) == expected
+}
