@@ -6,8 +6,8 @@
     "clearance_mm": 2,
     "spacing_mm": {
       "drive_to_screw": { "min": 85, "max": 110 },
-      "drive_to_stud": { "min": 45, "max": 130 },
-      "stud_to_screw": { "min": 45, "max": 130 }
+      "drive_to_stud": { "min": 45, "max": 135 },
+      "stud_to_screw": { "min": 45, "max": 135 }
     }
   },
   "gears": [20, 25, 30, 35, 40, 40, 45, 50, 55, 60, 65, 80],

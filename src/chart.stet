@@ -1,6 +1,7 @@
 // The setup chart, as plain text.
 import big { Integer }
 import unicode
+import ./advice { Advice }
 import ./machine { Distance, Machine }
 import ./plans { Plan }
 import ./setups { Setup }
@@ -28,17 +29,36 @@ const legend = """
   Lengths are in mm. Error is over the whole length, and + means too long.
   """
 
-pub fn render(plan: Plan) -> Text {
-  rows = List.filled_by(plan.setups.size, index => {
-    row(plan.job.machine, plan.job.threads[index], plan.setups[index])
-  })
-
-  "Setup chart for a lead of {plan.job.machine.lead}\n\n{tabulate(rows)}\n{legend}\n"
+pub fn render(plan: Plan, recommended: Advice?) -> Text {
+  heading = "Setup chart for a lead of {plan.job.machine.lead}\n"
+  [heading, tabulate(rows(plan)), advice_text(plan, recommended), "{legend}\n"].join("\n")
 }
 
-fn tabulate(rows: [List<Text>]) -> Text {
+fn advice_text(plan: Plan, recommended: Advice?) -> Text {
+  missing = plan.missing_threads().size
+  if missing == 0 { return "No thread is missing, so no extra gear is needed.\n" }
+
+  summary = "{missing.with_noun("thread is", "threads are")} missing."
+  best = recommended else return "{summary} No single extra gear would help.\n"
+  gear = "one {if plan.job.gears.has(best.extra) { "more" } else { "new" }} {best.extra}-tooth gear"
+  gained = tabulate(rows(best.plan, with_missing: false))
+  "{summary} Add {gear} to make {best.plan.possible_count()} possible:\n\n{gained}"
+}
+
+fn rows(plan: Plan, with_missing: Bool = true) -> List<List<Text>> {
+  var listed = List<List<Text>>()
+  for index, setup in plan.setups {
+    if with_missing or setup is not none {
+      listed.push(row(plan.job.machine, plan.job.threads[index], setup))
+    }
+  }
+
+  listed
+}
+
+fn tabulate(body: [List<Text>]) -> Text {
   titles = Column.all.map(column => Text(column.title))
-  unicode.format_table([titles] + rows, Column.all.map(column => column.align))
+  unicode.format_table([titles] + body, Column.all.map(column => column.align))
 }
 
 fn row(lathe: Machine, thread: Thread, found: Setup?) -> List<Text> {

@@ -30,11 +30,32 @@ test "a job's chart is printed" {
     Feed screw  0.1 in      400  missing
     Micrometer  40 tpi       25  missing
 
+    3 threads are missing. Add one new 127-tooth gear to make 2 possible:
+
+    Thread      Pitch   Length  Match    A   B   C   D      Cuts  Error  Drive-stud  Stud-screw  Drive-screw
+    Vise screw  8 tpi      300  exact  127  40  20  60  3.175000      0      125.25          60          110
+    Feed screw  0.1 in     400  exact  127  50  20  60  2.540000      0      132.75          60          110
+
     A is on the drive shaft, B and C are on the stud, and D is on the lead screw.
     Two gears turn the screw the other way from four, so set the reverser to suit.
     Lengths are in mm. Error is over the whole length, and + means too long.
 
     """
+}
+
+test "the chart says when nothing is missing, and when no gear would help" {
+  expect run_on(job_json.replace("20 tpi", "3 mm")) == 0
+  expect Stdout.out.contains("\nNo thread is missing, so no extra gear is needed.\n")
+  expect run_on(job_json.replace("20 tpi", "1000 mm")) == 0
+  expect Stdout.out.contains("\n1 thread is missing. No single extra gear would help.\n")
+}
+
+test "advice for a second copy says so, and lists only the threads that it gives" {
+  source = job_json.replace("20, 40, 40, 60, 80", "50").replace("1.5 mm", "3 mm")
+  expect run_on(source) == 0
+  (_, some(rest)) = Stdout.out.cut_bytes("2 threads are missing. ") else panic("there's a summary")
+  expect rest.starts_with("Add one more 50-tooth gear to make 1 possible:\n")
+  expect rest.contains("M10") and not rest.contains("1/4 UNC")
 }
 
 test "a thread's name can't add a line to the chart" {
