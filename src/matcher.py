@@ -8,7 +8,7 @@ from math import prod
 from stet import Train
 
 
-def ratio_of(*pairs):
+def ratio_of(pairs):
     return Fraction(prod(pair.driver for pair in pairs), prod(pair.driven for pair in pairs))
 
 
@@ -23,7 +23,7 @@ def lacking(pairs, stock):
 
 
 class Window:
-    """The ratio that cuts a thread exactly, and the ratios from low to high that are close enough."""
+    """The ratio that cuts a thread exactly, and how far from it a ratio may be."""
 
     def __init__(self, thread, lead):
         pitch = Fraction(thread.pitch.numerator, thread.pitch.denominator)
@@ -31,39 +31,44 @@ class Window:
         self.allow(self.ratio * Fraction(thread.tolerance_mm) / Fraction(thread.length_mm))
 
     def allow(self, error):
-        self.low, self.high = self.ratio - error, self.ratio + error
+        self.max_error = error
+        self.low = (self.ratio - error).as_integer_ratio()
+        self.high = (self.ratio + error).as_integer_ratio()
 
 
 class SortedPairs:
-    """Pairs in order of their ratios, so that half of a train can be looked up from the other half."""
+    """Pairs in order of their ratios, so that half of a train can be looked up from the other half.
+
+    The index is in floats, which compare many times faster than fractions. Each float is one division of two
+    integers, so it's correctly rounded, and rounding keeps order. A lookup may therefore return a pair too many,
+    which Choice rejects, but never one too few.
+    """
 
     def __init__(self, pairs):
-        self.pairs = sorted(pairs, key=ratio_of)
-        self.ratios = [ratio_of(pair) for pair in self.pairs]
+        self.pairs = sorted(pairs, key=lambda pair: pair.driver / pair.driven)
+        self.index = [driver / driven for driver, driven in self.pairs]
 
-    def __iter__(self):
-        return zip(self.ratios, self.pairs)
-
-    def between(self, low, high):
-        start = bisect_left(self.ratios, low)
-        if start == len(self.ratios) or self.ratios[start] > high:
-            return []  # This is the usual case, and it needs no second search.
-        return self.pairs[start : bisect_right(self.ratios, high, start)]
+    def completing(self, window, driver=1, driven=1):
+        """Returns the pairs that bring a ratio of driver / driven into the window."""
+        (low_top, low_bottom), (high_top, high_bottom) = window.low, window.high
+        start = bisect_left(self.index, low_top * driven / (low_bottom * driver))
+        end = bisect_right(self.index, high_top * driven / (high_bottom * driver), start)
+        return self.pairs[start:end]
 
 
 class Choice:
-    """The best train that fits, of those offered so far."""
+    """The best train that fits and is in the window, of those offered so far."""
 
-    def __init__(self, ratio, fits):
-        self.ratio, self.fits = ratio, fits
+    def __init__(self, window, fits):
+        self.window, self.fits = window, fits
         self.train = self.rank = self.error = None
 
     def offer(self, pairs):
         """Returns whether the pairs became the best train."""
         gears = gears_of(pairs)
-        error = abs(ratio_of(*pairs) - self.ratio)
+        error = abs(ratio_of(pairs) - self.window.ratio)
         rank = (error, len(gears), sum(gears), gears)
-        if self.rank is not None and rank >= self.rank:
+        if error > self.window.max_error or (self.rank is not None and rank >= self.rank):
             return False
 
         train = Train.two(*pairs) if len(pairs) == 1 else Train.four(*pairs)
@@ -82,13 +87,13 @@ class Places:
 
 
 def twos(window, direct):
-    return ((pair,) for pair in direct.between(window.low, window.high))
+    return ((pair,) for pair in direct.completing(window))
 
 
-def combinations(window, pairs, partners):
+def combinations(window, halves, partners):
     """Yields each pair and partner whose joint ratio is in the window, which the caller may narrow as it goes."""
-    for ratio, pair in pairs:
-        for partner in partners.between(window.low / ratio, window.high / ratio):
+    for pair in halves.pairs:
+        for partner in partners.completing(window, *pair):
             yield pair, partner
 
 
@@ -109,7 +114,7 @@ def best_trains(search, fits):
 
     def best_train(thread):
         window = Window(thread, search.lead)
-        choice = Choice(window.ratio, fits)
+        choice = Choice(window, fits)
         for pairs in owned_trains(window, owned):
             if not lacking(pairs, stock) and choice.offer(pairs):
                 window.allow(choice.error)
@@ -123,7 +128,7 @@ def best_trains_by_extra(search, extras, fits):
     trains = defaultdict(lambda: [None] * len(search.threads))
     for index, thread in enumerate(search.threads):
         window = Window(thread, search.lead)
-        choices = defaultdict(lambda: Choice(window.ratio, fits))
+        choices = defaultdict(lambda: Choice(window, fits))
 
         # The extra gear is either another copy of a size that's owned, or a new size.
         for pairs in chain(owned_trains(window, owned), trains_with_new_size(window, owned, new)):

@@ -58,3 +58,8 @@ test "each thread gets the train that trying every arrangement finds" (small: Sm
   expect Plan(job).setups.map(setup => setup?.train.gears())
     == job.threads.map(wanted => model.best(job.machine, job.gears, wanted)?.gears)
 }
+
+test "a ratio that's the same as a float, and not as a fraction, isn't a match" {
+  expect best(thread("1.5 mm"), [40, 80]) == two(40, 80)
+  expect best(thread(each("1.499999999999999999 mm", "1.500000000000000001 mm")), [40, 80]) is none
+}
