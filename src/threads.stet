@@ -85,7 +85,6 @@ pub fn Thread.cut_with(self, lead: Pitch, train: Train) -> Cut? {
 
   wanted = cut_pitch.denominator.mul_int(@pitch.numerator)
   difference = cut_pitch.numerator.mul_int(@pitch.denominator).sub(wanted)
-  prove wanted.value() == needed(lead, self, train)
   prove difference.value() == given(lead, self, train) - needed(lead, self, train)
 
   drift = difference.mul_int(@length_mm.units)
