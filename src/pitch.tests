@@ -14,6 +14,25 @@ test "a pitch is read as an exact fraction of a millimeter" {
   expect millimeters("3.141592653589793238 mm") == (3141592653589793238, 1000000000000000000)
 }
 
+type Count = Int where 1 <= it <= 100_000
+
+test "one pitch is the same fraction in every unit" (turns: Count, hundredths: Count) {
+  // The thread has this many turns in so many hundredths of an inch, each of which is 0.254 mm.
+  text = each(
+    "{254 * hundredths}/{1000 * turns} mm",
+    "{hundredths}/{100 * turns} in",
+    "{100 * turns}/{hundredths} tpi",
+  )
+
+  (top, bottom) = millimeters(text) else panic("it's a pitch")
+  expect top * 1000 * turns == bottom * 254 * hundredths
+}
+
+test "a decimal keeps its places" (whole: u16, places: Count) {
+  (top, bottom) = millimeters("{whole}.{places.zero_pad(7)} mm") else panic("it's a pitch")
+  expect top * 10_000_000 == bottom * (Int(whole) * 10_000_000 + places)
+}
+
 test "a pitch needs a unit, and a number above zero" {
   number =
     each("0", "0.0", "-1", "+1", "1.-5", "1/0", "0/1", "1/", "1/2/3", "1.5/2", ".", "1e3", "")
