@@ -2,7 +2,7 @@
 import ./gears { Teeth }
 import ./jobs { Job }
 import ./matcher { Extras, Matcher, Search }
-import ./plans { Plan }
+import ./plans { Plan, threads_cut, threads_cut_exactly }
 import ./setups
 
 // The plan is for just the threads that were missing, with the extra gear in its inventory.
@@ -18,8 +18,8 @@ spec fn adds_one_gear(advice: Advice, job: Job) -> Bool {
 pub fn recommend(plan: Plan) -> Advice? {
   claim if succeeds and result is some(advice) {
     adds_one_gear(advice, plan.job)
-      and advice.plan.job.threads == plan.missing_threads()
-      and advice.plan.possible_count() > 0
+      and advice.plan.job.threads == plans.threads_without_setup(plan)
+      and threads_cut(advice.plan) > 0
   }
 
   job = Job { ..plan.job, threads: plan.missing_threads() }
@@ -40,11 +40,16 @@ pub fn recommend(plan: Plan) -> Advice? {
 }
 
 // A tie goes to the gear that cuts more threads exactly, and then to the smaller one.
+spec fn is_as_helpful(chosen: Advice, other: Advice) -> Bool {
+  more = threads_cut(chosen.plan) - threads_cut(other.plan)
+  more_exact = threads_cut_exactly(chosen.plan) - threads_cut_exactly(other.plan)
+  more > 0 or (more == 0 and (more_exact > 0 or (more_exact == 0 and chosen.extra <= other.extra)))
+}
+
 fn most_helpful(options: [Advice]) -> Advice? {
-  claim (result is none) == options.all(option => option.plan.possible_count() == 0)
+  claim (result is none) == options.all(option => threads_cut(option.plan) == 0)
   claim if result is some(chosen) {
-    options.has(chosen)
-      and options.all(option => option.plan.possible_count() <= chosen.plan.possible_count())
+    options.has(chosen) and options.all(option => is_as_helpful(chosen, option))
   }
 
   best = try options.max_by(option => {

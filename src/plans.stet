@@ -40,7 +40,31 @@ pub fn Plan.checked(job: Job, trains: [Train?]) -> Plan {
   Plan { job, setups: found }
 }
 
+// The job's threads that have no setup, in the job's order.
+pub spec fn threads_without_setup(plan: Plan) -> [Thread] {
+  range_list(0, plan.setups.size)
+    .filter(index => plan.setups[index] is none)
+    .map(index => plan.job.threads[index])
+}
+
+// How many of the job's threads can be cut, and how many of those exactly.
+pub spec fn threads_cut(plan: Plan) -> Int {
+  plan.setups.size - plan.setups.count(setup => setup is none)
+}
+
+pub spec fn threads_cut_exactly(plan: Plan) -> Int {
+  range_list(0, plan.setups.size).count(index => {
+    plan.setups[index] is some(setup)
+      and threads.has_equal_ratios(plan.job.machine.lead, plan.job.threads[index], setup.train)
+  })
+}
+
 pub fn Plan.missing_threads(self) -> List<Thread> {
+  claim result == threads_without_setup(self)
+
+  // The harm: no thread is forgotten, or counted as both missing and possible.
+  claim result.size + threads_cut(self) == @job.threads.size
+
   var missing = List<Thread>()
   for index, thread in @job.threads {
     if @setups[index] is none { missing.push(thread) }
@@ -49,6 +73,14 @@ pub fn Plan.missing_threads(self) -> List<Thread> {
   missing
 }
 
-pub fn Plan.possible_count(self) -> Int { @setups.count(setup => setup is not none) }
+pub fn Plan.possible_count(self) -> Int {
+  claim result == threads_cut(self)
 
-pub fn Plan.exact_count(self) -> Int { @setups.count(setup => setup?.cut.accuracy == :exact) }
+  @setups.count(setup => setup is not none)
+}
+
+pub fn Plan.exact_count(self) -> Int {
+  claim result == threads_cut_exactly(self)
+
+  @setups.count(setup => setup?.cut.accuracy == :exact)
+}
