@@ -1,7 +1,7 @@
 // Which one gear to add, so that the most missing threads become possible.
 import ./gears { Teeth }
 import ./jobs { Job }
-import ./matcher { Extras, Matcher, Search }
+import ./matcher
 import ./plans { Plan, threads_cut, threads_cut_exactly }
 import ./setups
 
@@ -14,6 +14,17 @@ spec fn adds_one_gear(advice: Advice, job: Job) -> Bool {
     and job.extra_gear.min <= advice.extra <= job.extra_gear.max
 }
 
+spec fn is_for_missing_threads(job: Job, plan: Plan) -> Bool {
+  job.threads == plans.threads_without_setup(plan)
+    and job.machine == plan.job.machine
+    and job.gears == plan.job.gears
+    and job.extra_gear == plan.job.extra_gear
+}
+
+spec fn gain(recommended: Advice?) -> Int {
+  if recommended is some(advice) { threads_cut(advice.plan) } else { 0 }
+}
+
 // Returns none if no thread is missing, or if no one gear would help.
 pub fn recommend(plan: Plan) -> Advice? {
   claim if succeeds and result is some(advice) {
@@ -22,15 +33,27 @@ pub fn recommend(plan: Plan) -> Advice? {
       and threads_cut(advice.plan) > 0
   }
 
+  // Python is asked if any thread is missing, and no gear that it proposes gives more threads.
+  claim if succeeds and plans.threads_without_setup(plan).size > 0 {
+    any matcher.propose_extras(asked) returned proposals {
+      is_for_missing_threads(asked, plan) and every _, trains in proposals {
+        trains.count(train => train is not none) <= gain(result)
+      }
+    }
+  }
+
   job = Job { ..plan.job, threads: plan.missing_threads() }
   if job.threads.is_empty() { return none }
 
-  proposals = Matcher.best_trains_by_extra(Search(job), Extras(job), train => {
-    job.machine.span_for(train) is not none
-  })
-
+  proposals = matcher.propose_extras(job)
   var options = List<Advice>()
   for extra, trains in proposals {
+    invariant every gear, proposed in proposals {
+      _rest.has(gear) or any option in options {
+        threads_cut(option.plan) == proposed.count(train => train is not none)
+      }
+    }
+
     if not (job.extra_gear.min <= extra <= job.extra_gear.max) { fail setups.WrongAnswer {} }
     enlarged = Job { ..copy job, gears: copy job.gears + [extra] }
     options.push(Advice { extra, plan: Plan.checked(enlarged, trains) })

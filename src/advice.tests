@@ -1,5 +1,6 @@
 import ./gears { Train }
 import ./jobs { TeethRange }
+import ./matcher { Matcher }
 import ./model { SmallJob }
 import ./samples { lathe, thread, two }
 

@@ -52,3 +52,14 @@ pub port Matcher {
   best_trains_by_extra(search: Search, extras: Extras, fits: nonblocking fn(Train) -> Bool) readonly
     -> Map<Teeth, List<Train?>>
 }
+
+// A claim can't name the result of an operation that takes a function, so it names these two.
+pub fn propose_trains(job: Job) -> List<Train?> {
+  Matcher.best_trains(Search(job), train => job.machine.span_for(train) is not none)
+}
+
+pub fn propose_extras(job: Job) -> Map<Teeth, List<Train?>> {
+  Matcher.best_trains_by_extra(Search(job), Extras(job), train => {
+    job.machine.span_for(train) is not none
+  })
+}

@@ -1,7 +1,7 @@
 // A job, with the best setup for each of its threads.
 import ./gears { Train }
 import ./jobs { Job }
-import ./matcher { Matcher, Search }
+import ./matcher
 import ./setups { Setup, WrongAnswer }
 import ./threads { Thread }
 
@@ -17,15 +17,35 @@ spec fn are_sound(found: [Setup?], job: Job) -> Bool {
   }
 }
 
+// Whether there's an answer for each thread, and each train among them can cut its thread.
+spec fn are_usable(trains: [Train?], job: Job) -> Bool {
+  trains.size == job.threads.size and every index in 0..trains.size {
+    if trains[index] is some(train) {
+      setups.can_cut(train, job.machine, job.gears, job.threads[index])
+    }
+  }
+}
+
+// Whether each thread has just the train that was proposed for it, and is missing only if none was.
+spec fn follows(plan: Plan, trains: [Train?]) -> Bool {
+  plan.setups.map(setup => setup?.train) == trains
+}
+
 pub fn Plan.new(job: Job) -> Plan {
   claim if succeeds { result.job == job }
+  claim if succeeds {
+    any matcher.propose_trains(asked) returned trains { asked == job and follows(result, trains) }
+  }
 
-  trains = Matcher.best_trains(Search(job), train => job.machine.span_for(train) is not none)
-  Plan.checked(job, trains)
+  Plan.checked(job, matcher.propose_trains(job))
 }
 
 pub fn Plan.checked(job: Job, trains: [Train?]) -> Plan {
-  claim if succeeds { result.job == job }
+  claim succeeds == are_usable(trains, job)
+  claim if succeeds { result.job == job and follows(result, trains) }
+  claim if succeeds {
+    threads_cut(result) == trains.count(train => train is not none)
+  }
 
   if trains.size != job.threads.size { fail WrongAnswer {} }
   var found = List<Setup?>()

@@ -1,4 +1,5 @@
 import ./gears { Teeth }
+import ./matcher { Matcher }
 import ./model { SmallJob }
 import ./samples { four, lathe, thread, two }
 

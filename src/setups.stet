@@ -10,6 +10,12 @@ pub data Setup {
   cut: Cut,
 }
 
+pub spec fn can_cut(train: Train, lathe: Machine, inventory: [Teeth], thread: Thread) -> Bool {
+  gears.can_supply(inventory, train)
+    and threads.is_within_tolerance(lathe.lead, thread, train)
+    and any span: Distance { machine.fits_at(lathe, train, span) }
+}
+
 pub spec fn is_sound(setup: Setup, lathe: Machine, inventory: [Teeth], thread: Thread) -> Bool {
   gears.can_supply(inventory, setup.train)
     and machine.fits_at(lathe, setup.train, setup.span)
@@ -22,6 +28,7 @@ pub spec fn is_sound(setup: Setup, lathe: Machine, inventory: [Teeth], thread: T
 pub data WrongAnswer {}
 
 pub fn checked(train: Train, lathe: Machine, inventory: [Teeth], thread: Thread) -> Setup {
+  claim succeeds == can_cut(train, lathe, inventory, thread)
   claim if succeeds {
     result.train == train and is_sound(result, lathe, inventory, thread)
   }
