@@ -2,7 +2,8 @@
 import big { Integer }
 import unicode
 import ./advice { Advice }
-import ./machine { Distance, Machine }
+import ./gears { Train }
+import ./machine { Distance, Stud }
 import ./plans { Plan }
 import ./setups { Setup }
 import ./threads { Fraction, Thread }
@@ -48,9 +49,7 @@ fn advice_text(plan: Plan, recommended: Advice?) -> Text {
 fn rows(plan: Plan, with_missing: Bool = true) -> List<List<Text>> {
   var listed = List<List<Text>>()
   for index, setup in plan.setups {
-    if with_missing or setup is not none {
-      listed.push(row(plan.job.machine, plan.job.threads[index], setup))
-    }
+    if with_missing or setup is not none { listed.push(row(plan.job.threads[index], setup)) }
   }
 
   listed
@@ -61,28 +60,35 @@ fn tabulate(body: [List<Text>]) -> Text {
   unicode.format_table([titles] + body, Column.all.map(column => column.align))
 }
 
-fn row(lathe: Machine, thread: Thread, found: Setup?) -> List<Text> {
+fn row(thread: Thread, found: Setup?) -> List<Text> {
   length = thread.length_mm.text().without_trailing_zeros()
   wanted: List<Text> = [thread.name, "{thread.pitch}", length]
   setup = found else return wanted + ["missing"]
 
-  // A train of two has no stud, so its gears are A and D.
-  (a, b, c, d, from_drive, from_screw): (Text, Text, Text, Text, Text, Text) = match setup.train {
-    :two(pair) => ("{pair.driver}", "-", "-", "{pair.driven}", "-", "-")
-    :four(first, second) => (
+  wanted
+    + [setup.cut.accuracy.name]
+    + gear_cells(setup.train)
+    + [decimal_text(setup.cut.pitch, 6, :half_up), error_text(setup.cut.error)]
+    + stud_cells(setup.stud)
+    + [distance_text(setup.span)]
+}
+
+// A train of two has no stud, so its gears are A and D.
+fn gear_cells(train: Train) -> List<Text> {
+  match train {
+    :two(pair) => ["{pair.driver}", "-", "-", "{pair.driven}"]
+    :four(first, second) => [
       "{first.driver}",
       "{first.driven}",
       "{second.driver}",
       "{second.driven}",
-      distance_text(lathe.center_distance(first)),
-      distance_text(lathe.center_distance(second)),
-    )
+    ]
   }
+}
 
-  wanted
-    + [setup.cut.accuracy.name, a, b, c, d]
-    + [decimal_text(setup.cut.pitch, 6, :half_up), error_text(setup.cut.error)]
-    + [from_drive, from_screw, distance_text(setup.span)]
+fn stud_cells(stud: Stud?) -> List<Text> {
+  place = stud else return ["-", "-"]
+  [distance_text(place.from_drive), distance_text(place.from_screw)]
 }
 
 // An error is rounded away from zero, so that it never looks smaller than it is.

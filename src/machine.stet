@@ -26,7 +26,10 @@ pub type Distance = i128
 
 pub const distance_per_millimeter = 2_000_000
 
-spec fn allows(limits: Limits, distance: Int) -> Bool {
+// Where the stud is set: how far its center is from those of the other two shafts.
+pub data Stud { from_drive: Distance, from_screw: Distance }
+
+pub spec fn allows(limits: Limits, distance: Int) -> Bool {
   2 * limits.min.units <= distance <= 2 * limits.max.units
 }
 
@@ -74,11 +77,30 @@ pub spec fn fits_at(machine: Machine, train: Train, span: Int) -> Bool {
   }
 }
 
+// Whether there's a stud just for four gears, and it's where both pairs mesh. These are the two
+// distances that `fits_at` judges.
+pub spec fn is_stud_for(machine: Machine, train: Train, stud: Stud?) -> Bool {
+  match train {
+    :two(_) => stud is none
+    :four(first, second) => stud is some(place)
+      and place.from_drive == meshed(machine, first)
+      and place.from_screw == meshed(machine, second)
+  }
+}
+
 fn to_distance(length: Length) -> Distance { 2 * i128(length.units) }
 
 // The distance between two shafts at which the pair meshes.
-pub fn Machine.center_distance(self, pair: Pair) -> Distance {
+fn Machine.center_distance(self, pair: Pair) -> Distance {
   i128(@module_mm.units) * (pair.driver + pair.driven)
+}
+
+// Returns none for a train of two, which has no stud.
+pub fn Machine.stud_for(self, train: Train) -> Stud? {
+  claim is_stud_for(self, train, result)
+
+  :four(first, second) = train else return none
+  Stud { from_drive: @center_distance(first), from_screw: @center_distance(second) }
 }
 
 // How near to a gear's center the center of another shaft may be.

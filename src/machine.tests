@@ -25,6 +25,12 @@ test "the shafts are set as far apart as four gears and the limits allow" {
   expect lathe().span_for(four(40, 40, 40, 40)) == 70 * distance_per_millimeter
 }
 
+test "the stud is set where both pairs mesh" {
+  expect lathe().stud_for(four(30, 40, 50, 65))
+    == Stud { from_drive: 70_000_000, from_screw: 115_000_000 }  // 35 mm and 57.5 mm
+  expect lathe().stud_for(two(40, 60)) is none
+}
+
 test "four gears have to reach from the drive shaft to the lead screw" {
   expect fits(four(25, 25, 25, 25)) and not fits(four(25, 25, 25, 24))
 }

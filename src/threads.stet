@@ -52,6 +52,12 @@ pub spec fn has_equal_ratios(lead: Pitch, thread: Thread, train: Train) -> Bool 
   given(lead, thread, train) == needed(lead, thread, train)
 }
 
+// Whether the pitch is lead * drivers / driven.
+pub spec fn is_pitch_of(pitch: Fraction, lead: Pitch, train: Train) -> Bool {
+  pitch.numerator.value() == lead.numerator * drivers(train)
+    and pitch.denominator.value() == lead.denominator * driven(train)
+}
+
 // Whether the error is length * (given - needed) / needed.
 pub spec fn is_error_of(error: Fraction, lead: Pitch, thread: Thread, train: Train) -> Bool {
   difference = given(lead, thread, train) - needed(lead, thread, train)
@@ -72,7 +78,14 @@ pub fn Thread.cut_with(self, lead: Pitch, train: Train) -> Cut? {
     (cut.accuracy is :exact) == has_equal_ratios(lead, self, train)
   }
 
+  claim if result is some(cut) { is_pitch_of(cut.pitch, lead, train) }
   claim if result is some(cut) { is_error_of(cut.error, lead, self, train) }
+
+  // The harm: a thread that's called exact is cut with the very pitch that was asked for.
+  claim if result is some(cut) and cut.accuracy is :exact {
+    cut.pitch.numerator.value() * @pitch.denominator
+      == @pitch.numerator * cut.pitch.denominator.value()
+  }
 
   // The harm: a customer who allows no error is never given any.
   claim if result is some(cut) and @tolerance_mm == 0 { cut.accuracy is :exact }
