@@ -4,6 +4,7 @@ import unicode
 import ./advice { Advice }
 import ./gears { Train }
 import ./machine { Distance, Stud }
+import ./numerals
 import ./plans { Plan }
 import ./setups { Setup }
 import ./threads { Fraction, Thread }
@@ -61,14 +62,14 @@ fn tabulate(body: [List<Text>]) -> Text {
 }
 
 fn row(thread: Thread, found: Setup?) -> List<Text> {
-  length = thread.length_mm.text().without_trailing_zeros()
+  length = numerals.shortest(thread.length_mm.units, 6)
   wanted: List<Text> = [thread.name, "{thread.pitch}", length]
   setup = found else return wanted + ["missing"]
 
   wanted
     + [setup.cut.accuracy.name]
     + gear_cells(setup.train)
-    + [decimal_text(setup.cut.pitch, 6, :half_up), error_text(setup.cut.error)]
+    + [rounded_text(setup.cut.pitch, :half_up), error_text(setup.cut.error)]
     + stud_cells(setup.stud)
     + [distance_text(setup.span)]
 }
@@ -94,24 +95,15 @@ fn stud_cells(stud: Stud?) -> List<Text> {
 // An error is rounded away from zero, so that it never looks smaller than it is.
 fn error_text(error: Fraction) -> Text {
   if error.numerator.is_zero() { return "0" }
-  digits = decimal_text(error, 6, :up)
-  if error.numerator.negative { digits } else { "+{digits}" }
+  "{if error.numerator.negative { "-" } else { "+" }}{rounded_text(error, :up)}"
 }
 
-// Seven places show any Distance exactly.
-fn distance_text(distance: Distance) -> Text {
-  millimeters = Fraction {
-    numerator: Integer.from_i128(distance),
-    denominator: Integer.from_int(machine.distance_per_millimeter),
-  }
+// A Distance counts halves of a millionth, so seven places show it exactly.
+fn distance_text(distance: Distance) -> Text { numerals.shortest(5 * distance, 7) }
 
-  decimal_text(millimeters, 7, :half_up).without_trailing_zeros()
-}
-
-fn decimal_text(value: Fraction, places: Size, rounding: Round) -> Text {
-  scaled = value.numerator.mul(Integer.from_int(10).pow(places))
+// Writes six places, and no sign.
+fn rounded_text(value: Fraction, rounding: Round) -> Text {
+  scaled = value.numerator.abs().mul_int(1_000_000)
   units = scaled.div_rounded(value.denominator, rounding) else panic("a denominator is above 0")
-  digits = units.abs().decimal().pad_start(places + 1, '0')
-  point = digits.size - places
-  "{if units.negative { "-" } else { "" }}{digits[..point]}.{digits[point..]}"
+  numerals.fixed(units, 6)
 }

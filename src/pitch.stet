@@ -1,33 +1,11 @@
 // How far a thread or a lead screw advances in one turn. It's kept as a fraction, since a pitch
 // such as 1/3 mm or 13 threads per inch has no exact decimal.
+import ./numerals { Ratio, number_in }
 
 pub type Positive = Int where it >= 1
 
 // A pitch in millimeters, with the words that the engineer wrote for it.
 pub data Pitch { numerator: Positive, denominator: Positive, written: Text }
-
-spec data Ratio { top: Int, bottom: Int }
-
-spec fn is_digits(text: [u8]) -> Bool {
-  every c in text { '0' <= c <= '9' }
-}
-
-// The number that a word such as 3, 1.25 or 3/16 stands for.
-spec fn number_in(word: [u8]) -> Ratio? {
-  if word.cut('/') is (top, some(bottom)) {
-    if top.size == 0 or bottom.size == 0 or not (is_digits(top) and is_digits(bottom)) {
-      return none
-    }
-
-    return Ratio { top: value_of_digits(top, 10), bottom: value_of_digits(bottom, 10) }
-  }
-
-  (whole, after_point) = word.cut('.')
-  places = after_point else []
-  if whole.size + places.size == 0 or not (is_digits(whole) and is_digits(places)) { return none }
-  scale = Int(10).power(places.size)
-  Ratio { top: value_of_digits(whole, 10) * scale + value_of_digits(places, 10), bottom: scale }
-}
 
 // An inch is 25.4 mm, and a pitch in tpi is an inch divided by the number.
 spec fn millimeters_in(number: [u8], unit: [u8]) -> Ratio? {
@@ -113,13 +91,8 @@ fn parse_fraction(text: Str) -> (Int, Int)? {
   if text.cut('/') is (top, some(bottom)) { return (try parse_whole(top), try parse_whole(bottom)) }
 
   (whole, some(places)) = text.cut('.') else return (try parse_whole(text), 1)
-  proof digits_join(whole, places)
+  proof numerals.digits_join(whole, places)
   (try parse_whole("{whole}{places}"), try Int(10).checked_pow(places.size))
 }
 
 fn parse_whole(digits: Str) -> Int? { Int.of(try digits.to_u64()) }
-
-proof fn digits_join(high: [u8], low: [u8]) {
-  claim value_of_digits(high + low, 10)
-    == value_of_digits(high, 10) * Int(10).power(low.size) + value_of_digits(low, 10)
-}
