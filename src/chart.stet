@@ -1,10 +1,10 @@
 // The setup chart, as plain text.
-import big { Integer }
+import big
 import unicode
 import ./advice { Advice }
 import ./gears { Train }
 import ./machine { Distance, Stud }
-import ./numerals
+import ./numerals { number_in, spells }
 import ./plans { Plan }
 import ./setups { Setup }
 import ./threads { Fraction, Thread }
@@ -31,6 +31,65 @@ const legend = """
   Lengths are in mm. Error is over the whole length, and + means too long.
   """
 
+// Whether the word has six places, and stands for the fraction's size, rounded in that way.
+spec fn rounds(word: [u8], value: Fraction, rounding: Round) -> Bool {
+  size = max(value.numerator.value(), -value.numerator.value())
+  number_in(word) is some(shown)
+    and shown.bottom == 1_000_000
+    and big.is_rounded_quotient(shown.top, size * 1_000_000, value.denominator.value(), rounding)
+}
+
+spec fn shows_error(word: [u8], error: Fraction) -> Bool {
+  if error.numerator.value() == 0 { return word == "0" }
+  word.size > 0
+    and word[0] == (if error.numerator.value() > 0 { '+' } else { '-' })
+    and rounds(word[1..], error, :up)
+}
+
+spec fn shows_distance(word: [u8], distance: Int) -> Bool { spells(word, distance, 2_000_000) }
+
+// What's under a column's title, which is nothing if the row ends before it.
+spec fn under(cells: [Text], column: Column) -> [u8] {
+  if Int(column) < cells.size { cells[Int(column)].bytes } else { [] }
+}
+
+spec fn shows_gears(cells: [Text], train: Train) -> Bool {
+  match train {
+    :two(pair) => under(cells, :a) == decimal(pair.driver)
+      and under(cells, :b) == "-"
+      and under(cells, :c) == "-"
+      and under(cells, :d) == decimal(pair.driven)
+    :four(first, second) => under(cells, :a) == decimal(first.driver)
+      and under(cells, :b) == decimal(first.driven)
+      and under(cells, :c) == decimal(second.driver)
+      and under(cells, :d) == decimal(second.driven)
+  }
+}
+
+spec fn shows_stud(cells: [Text], stud: Stud?) -> Bool {
+  place =
+    stud else return under(cells, :drive_to_stud) == "-" and under(cells, :stud_to_screw) == "-"
+  shows_distance(under(cells, :drive_to_stud), place.from_drive)
+    and shows_distance(under(cells, :stud_to_screw), place.from_screw)
+}
+
+spec fn shows_setup(cells: [Text], found: Setup?) -> Bool {
+  setup = found else return under(cells, :accuracy) == "missing" and cells.size == Int(Column.a)
+  under(cells, :accuracy) == (if setup.cut.accuracy is :exact { "exact" } else { "approximate" })
+    and shows_gears(cells, setup.train)
+    and rounds(under(cells, :cuts), setup.cut.pitch, :half_up)
+    and shows_error(under(cells, :error), setup.cut.error)
+    and shows_stud(cells, setup.stud)
+    and shows_distance(under(cells, :drive_to_screw), setup.span)
+}
+
+spec fn shows(cells: [Text], thread: Thread, found: Setup?) -> Bool {
+  under(cells, :thread) == thread.name
+    and under(cells, :pitch) == thread.pitch.written
+    and spells(under(cells, :length), thread.length_mm.units, 1_000_000)
+    and shows_setup(cells, found)
+}
+
 pub fn render(plan: Plan, recommended: Advice?) -> Text {
   heading = "Setup chart for a lead of {plan.job.machine.lead}\n"
   [heading, tabulate(rows(plan)), advice_text(plan, recommended), "{legend}\n"].join("\n")
@@ -48,6 +107,12 @@ fn advice_text(plan: Plan, recommended: Advice?) -> Text {
 }
 
 fn rows(plan: Plan, with_missing: Bool = true) -> List<List<Text>> {
+  spec indexes =
+    range_list(0, plan.setups.size).filter(index => with_missing or plan.setups[index] is not none)
+  claim result.size == indexes.size and every at, index in indexes {
+    shows(result[at], plan.job.threads[index], plan.setups[index])
+  }
+
   var listed = List<List<Text>>()
   for index, setup in plan.setups {
     if with_missing or setup is not none { listed.push(row(plan.job.threads[index], setup)) }
@@ -62,6 +127,12 @@ fn tabulate(body: [List<Text>]) -> Text {
 }
 
 fn row(thread: Thread, found: Setup?) -> List<Text> {
+  proved require if found is some(setup) {
+    setup.cut.pitch.denominator.value() > 0 and setup.cut.error.denominator.value() > 0
+  }
+
+  claim shows(result, thread, found)
+
   length = numerals.shortest(thread.length_mm.units, 6)
   wanted: List<Text> = [thread.name, "{thread.pitch}", length]
   setup = found else return wanted + ["missing"]
@@ -94,15 +165,23 @@ fn stud_cells(stud: Stud?) -> List<Text> {
 
 // An error is rounded away from zero, so that it never looks smaller than it is.
 fn error_text(error: Fraction) -> Text {
+  claim if error.denominator.value() > 0 { shows_error(result, error) }
+
   if error.numerator.is_zero() { return "0" }
   "{if error.numerator.negative { "-" } else { "+" }}{rounded_text(error, :up)}"
 }
 
 // A Distance counts halves of a millionth, so seven places show it exactly.
-fn distance_text(distance: Distance) -> Text { numerals.shortest(5 * distance, 7) }
+fn distance_text(distance: Distance) -> Text {
+  claim shows_distance(result, distance)
+
+  numerals.shortest(5 * distance, 7)
+}
 
 // Writes six places, and no sign.
 fn rounded_text(value: Fraction, rounding: Round) -> Text {
+  claim if value.denominator.value() > 0 { rounds(result, value, rounding) }
+
   scaled = value.numerator.abs().mul_int(1_000_000)
   units = scaled.div_rounded(value.denominator, rounding) else panic("a denominator is above 0")
   numerals.fixed(units, 6)

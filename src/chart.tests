@@ -1,3 +1,5 @@
+import big { Integer }
+
 fn fraction(top: Int, bottom: Int) -> Fraction {
   Fraction { numerator: Integer.from_int(top), denominator: Integer.from_int(bottom) }
 }
