@@ -1,7 +1,8 @@
 import ./gears { Train }
 import ./jobs { TeethRange }
+import ./machine { Length, Limits, Machine, Spacing }
 import ./matcher { Matcher }
-import ./model { SmallJob }
+import ./model { Purchase, SmallJob, VariedJob }
 import ./samples { lathe, thread, two }
 
 fn job_for(pitches: [Str], inventory: [Teeth]) -> Job {
@@ -36,9 +37,28 @@ test "only a gear in the given range is recommended" {
   expect extra_for(Job { ..job, extra_gear: TeethRange { min: 61, max: 79 } }) is none
 }
 
+test "with no range, the extra gear may be as small as can mesh, or as large as there is" {
+  (owned, wanted): (Teeth, Teeth) = each((50, 3), (65_000, 65_535))
+  distance = Length.units(500_000 * (owned + wanted))
+  fixed = Limits { min: distance, max: distance }
+  machine = Machine {
+    ..lathe(),
+    shaft_diameter_mm: 0.5,
+    clearance_mm: 0.25,
+    spacing_mm: Spacing { ..lathe().spacing_mm, drive_to_screw: fixed },
+  }
+
+  expect extra_for(Job { ..job_for(["{3 * wanted}/{owned} mm"], [owned]), machine }) == wanted
+}
+
 test "there's no advice if nothing is missing, or if one gear isn't enough" {
   expect extra_for(job_for(["1.5 mm"], [40, 80])) is none
   expect extra_for(job_for(["1.5 mm"], [])) is none
+}
+
+test "a gear that Python lists with no train isn't recommended" {
+  Matcher.best_trains_by_extra.answer_next(:ok(Map.of_pairs([(50, [none])])))
+  expect extra_for(job_for(["3 mm"], [40])) is none
 }
 
 test "wrong advice from Python is refused" {
@@ -48,20 +68,17 @@ test "wrong advice from Python is refused" {
   expect extra_for(job) fails setups.WrongAnswer {}
 }
 
+fn purchase_for(job: Job) -> Purchase? {
+  advice = try recommend(Plan(job))
+  Purchase { extra: advice.extra, trains: advice.plan.setups.map(setup => setup?.train.gears()) }
+}
+
 test "the advice is what trying every extra gear finds" (small: SmallJob) {
   job = small.job()
-  missing = job.threads.filter(wanted => model.best(job.machine, job.gears, wanted) is none)
-  var expected: (Teeth, List<List<Teeth>?>)? = none, best_score = (0, 0)
-  for extra in job.extra_gear.min..=job.extra_gear.max {
-    found = missing.map(wanted => model.best(job.machine, job.gears + [extra], wanted))
-    score = (found.count(one => one is not none), found.count(one => one?.error_top == 0))
-    if score > best_score {
-      best_score = score
-      expected = (extra, found.map(one => one?.gears))
-    }
-  }
+  expect purchase_for(job) == model.best_purchase(job, job.extra_gear.min, job.extra_gear.max)
+}
 
-  expect recommend(Plan(job)).map(advice => {
-    (advice.extra, advice.plan.setups.map(setup => setup?.train.gears()))
-  }) == expected
+test "with no range, the advice is what trying every size finds" (varied: VariedJob) {
+  job = varied.job(gear_count: 4)
+  expect purchase_for(job) == model.best_purchase(job, 1, model.too_many_teeth(job.machine))
 }

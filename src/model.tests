@@ -4,6 +4,7 @@ import ./gears { Teeth }
 import ./jobs { Job, TeethRange }
 import ./machine { Length, Limits, Machine, Millimeters, Spacing }
 import ./pitch { Pitch }
+import ./samples { pitch_of }
 import ./threads { Thread }
 
 // A train that works. Its error is error_top / error_bottom of the thread's length.
@@ -69,8 +70,8 @@ fn fits(lathe: Machine, train: [Teeth]) -> Bool {
 }
 
 fn Candidate.beats(self, other: Candidate) -> Bool {
-  (@error_top * other.error_bottom, @gears.size, @gears.sum(), @gears)
-    < (other.error_top * @error_bottom, other.gears.size, other.gears.sum(), other.gears)
+  (i128(@error_top) * other.error_bottom, @gears.size, @gears.sum(), @gears)
+    < (i128(other.error_top) * @error_bottom, other.gears.size, other.gears.sum(), other.gears)
 }
 
 pub fn best(lathe: Machine, inventory: [Teeth], thread: Thread) -> Candidate? {
@@ -83,9 +84,39 @@ pub fn best(lathe: Machine, inventory: [Teeth], thread: Thread) -> Candidate? {
     }
 
     candidate = Candidate { gears: train, error_top: (cut - wanted).abs(), error_bottom: wanted }
-    if thread.length_mm * candidate.error_top > thread.tolerance_mm * wanted { continue }
+    if i128(thread.length_mm.units) * candidate.error_top
+        > i128(thread.tolerance_mm.units) * wanted {
+      continue
+    }
+
     if winner is some(rival) and not candidate.beats(rival) { continue }
     if fits(lathe, train) { winner = candidate }
+  }
+
+  winner
+}
+
+pub data Purchase { extra: Teeth, trains: List<List<Teeth>?> }
+
+// A gear of this size reaches from its own shaft to the farthest that another can be.
+pub fn too_many_teeth(lathe: Machine) -> Teeth {
+  spacing = lathe.spacing_mm
+  farthest =
+    max(spacing.drive_to_screw.max, max(spacing.drive_to_stud.max, spacing.stud_to_screw.max))
+  (2 * farthest.units).ceil_div(lathe.module_mm.units)
+}
+
+// Tries each extra gear of these sizes on each missing thread.
+pub fn best_purchase(job: Job, least: Teeth, most: Teeth) -> Purchase? {
+  missing = job.threads.filter(wanted => best(job.machine, job.gears, wanted) is none)
+  var winner: Purchase? = none, best_score = (0, 0)
+  for extra in least..=most {
+    found = missing.map(wanted => best(job.machine, job.gears + [extra], wanted))
+    score = (found.count(one => one is not none), found.count(one => one?.error_top == 0))
+    if score > best_score {
+      best_score = score
+      winner = Purchase { extra, trains: found.map(one => one?.gears) }
+    }
   }
 
   winner
@@ -134,5 +165,99 @@ pub fn SmallJob.job(self) -> Job {
     gears: @gears.filter_map(step => Teeth(20 + 5 * try step)),
     threads: @threads.map(small => small.thread()),
     extra_gear: TeethRange { min: 22, max: 50 },
+  }
+}
+
+// Varied jobs have more gears, any lead, pitches in every unit, and no range for the extra gear.
+// Few pitches can be cut by chance, so each thread is made from gears that are owned or wished for.
+type Unit = mm | inch | tpi
+type Place = Int where 0 <= it <= 10
+type Halves = Int where 1 <= it <= 4  // of a millimeter
+type AnyTeeth = Int where 0 <= it <= 115
+
+const leads: List<Text> = [
+  "1 mm", "1.5 mm", "3 mm", "12 mm", "2/3 mm", "8 tpi", "11.5 tpi", "1/4 in", "0.1 in",
+]
+
+pub data VariedThread {
+  places: [Place; 4],
+  is_two: Bool,
+  unit: Unit,
+  drift: Step,
+  tolerance: Step,
+  length: Step,
+}
+
+pub data VariedJob {
+  lead: Step,
+  gears: [AnyTeeth; 9],
+  wished_for: [AnyTeeth; 2],
+  threads: [VariedThread; 4],
+  module: Halves,
+  shaft: Step,
+  limits: [(Step, Step); 3],
+}
+
+// This is scattered over 12 to 127 teeth, since generated numbers lean toward the ends of a range.
+fn teeth_at(place: Int, drawn: AnyTeeth) -> Teeth {
+  12 + (37 * drawn + 11 * (place / 2) + 20) % 116
+}
+
+fn VariedThread.thread(self, lead: Pitch, sizes: [Teeth]) -> Thread {
+  var top = lead.numerator, bottom = lead.denominator
+  for index in 0..(if @is_two { 2 } else { 4 }) {
+    teeth = sizes[(@places[index] + index) % sizes.size]
+    if index % 2 == 0 { top *= teeth } else { bottom *= teeth }
+  }
+
+  // Some are a few thousandths away from what those gears cut.
+  if @drift > 4 {
+    top *= 993 + @drift
+    bottom *= 1000
+  }
+
+  common = top.gcd(bottom)
+  top /= common
+  bottom /= common
+  written = match @unit {
+    :mm => "{top}/{bottom} mm"
+    :inch => "{10 * top}/{254 * bottom} in"
+    :tpi => "{254 * bottom}/{10 * top} tpi"
+  }
+
+  Thread {
+    name: "",
+    pitch: pitch_of(written),
+    length_mm: Length(10 + 40 * @length),
+    tolerance_mm: Millimeters.units(10_000) * (@tolerance * @tolerance),
+  }
+}
+
+// The job has the first `gear_count` of the gears.
+pub fn VariedJob.job(self, gear_count: Size) -> Job {
+  lead = pitch_of(leads[@lead])
+  owned = List.filled_by(gear_count, place => teeth_at(place, @gears[place]))
+  sizes = owned + [teeth_at(10, @wished_for[0]), teeth_at(12, @wished_for[1])]
+  Job {
+    machine: Machine {
+      lead,
+      module_mm: Millimeters.units(500_000) * @module,
+      shaft_diameter_mm: Length((1 + @shaft) * @module),
+      clearance_mm: 0.5,
+      spacing_mm: Spacing {
+        drive_to_screw: scaled(limits_of(@limits[0]), @module),
+        drive_to_stud: scaled(limits_of(@limits[1]), @module),
+        stud_to_screw: scaled(limits_of(@limits[2]), @module),
+      },
+    },
+    gears: owned,
+    threads: @threads.map(varied => varied.thread(lead, sizes)),
+  }
+}
+
+fn scaled(limits: Limits, halves: Int) -> Limits {
+  Limits {
+    min: Millimeters.units(limits.min.units * halves / 2),
+    max: Millimeters.units(limits.max.units * halves / 2),
   }
 }

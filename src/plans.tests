@@ -1,6 +1,6 @@
 import ./gears { Teeth }
 import ./matcher { Matcher }
-import ./model { SmallJob }
+import ./model { SmallJob, VariedJob }
 import ./samples { four, lathe, thread, two }
 
 fn job_for(wanted: Thread, inventory: [Teeth]) -> Job {
@@ -54,10 +54,17 @@ test "a wrong answer from Python is refused" {
   expect Plan(job_for(thread("1.5 mm"), [20, 40, 80])) fails WrongAnswer {}
 }
 
-test "each thread gets the train that trying every arrangement finds" (small: SmallJob) {
-  job = small.job()
+fn expect_best_trains(job: Job) {
   expect Plan(job).setups.map(setup => setup?.train.gears())
     == job.threads.map(wanted => model.best(job.machine, job.gears, wanted)?.gears)
+}
+
+test "each thread gets the train that trying every arrangement finds" (small: SmallJob) {
+  expect_best_trains(small.job())
+}
+
+test "so does a thread in any unit, with any lead and nine gears" (varied: VariedJob) {
+  expect_best_trains(varied.job(gear_count: 9))
 }
 
 test "a ratio that's the same as a float, and not as a fraction, isn't a match" {
