@@ -1,10 +1,9 @@
 #!/usr/bin/env python3
-"""Runs $PROGRAM on a hobbing machine's full set of gears, and works out each printed setup again."""
-import json
-import os
-import subprocess
+"""Runs $PROGRAM on a hobbing machine's full set of gears, compares its chart, and checks each printed setup."""
 from collections import Counter
 from fractions import Fraction
+
+from reference import checked_chart
 
 GEARS = list(range(20, 121))
 LEAD, LENGTH, TOLERANCE = 6, 100, Fraction("0.0005")
@@ -28,8 +27,7 @@ def run():
             for name, pitch in PITCHES.items()
         ],
     }
-    done = subprocess.run([os.environ["PROGRAM"]], input=json.dumps(job), capture_output=True, text=True, check=True)
-    return done.stdout.splitlines()
+    return checked_chart(job)
 
 
 def check_fit(gears, distances):

@@ -1,0 +1,169 @@
+"""Works out a job's whole chart another way, for the scripts to compare with the program's.
+
+It shares no code with src/, and has no floats. The program looks up one pair of gears from the other. This instead
+finds the products A*C and B*D whose ratio is within tolerance, and tries every way to make them.
+"""
+import json
+import os
+import subprocess
+from bisect import bisect_left, bisect_right
+from collections import Counter, defaultdict
+from decimal import Decimal
+from fractions import Fraction
+from itertools import product
+from math import ceil, floor, prod
+
+INCH = Fraction("25.4")
+DISTANCES = ["drive_to_stud", "stud_to_screw", "drive_to_screw"]
+
+
+def millimeters(pitch):
+    number, unit = pitch.split()
+    return {"mm": Fraction(number), "in": Fraction(number) * INCH, "tpi": INCH / Fraction(number)}[unit]
+
+
+def decimal(value):
+    return f"{Decimal(value.numerator) / value.denominator:f}"
+
+
+def six_places(millionths):
+    return f"{millionths // 10**6}.{millionths % 10**6:06}"
+
+
+class Products:
+    """Groups of gears, in order of the product of their teeth."""
+
+    def __init__(self, groups):
+        self.groups = defaultdict(list)
+        for group in groups:
+            self.groups[prod(group)].append(group)
+        self.products = sorted(self.groups)
+
+    def driving(self, driven, low, high):
+        """Yields each train of these drivers and those driven gears whose ratio is from low to high."""
+        for bottom, driven_groups in driven.groups.items():
+            start = bisect_left(self.products, -(-low.numerator * bottom // low.denominator))
+            end = bisect_right(self.products, high.numerator * bottom // high.denominator)
+            for top in self.products[start:end]:
+                for drivers, followers in product(self.groups[top], driven_groups):
+                    yield tuple(teeth for pair in zip(drivers, followers) for teeth in pair)
+
+
+class Reference:
+    def __init__(self, source):
+        job = json.loads(source, parse_float=Fraction)
+        self.machine, self.threads, self.stock = job["machine"], job["threads"], Counter(job["gears"])
+        self.lead, self.module = millimeters(self.machine["lead"]), Fraction(self.machine["module_mm"])
+        self.spacing = {name: (limits["min"], limits["max"]) for name, limits in self.machine["spacing_mm"].items()}
+
+        # A larger gear would reach past the farthest that another shaft can be.
+        most = ceil(2 * max(high for _, high in self.spacing.values()) / self.module)
+        extras = job.get("extra_gear", {"min": 1, "max": most})
+        self.extras = range(extras["min"], extras["max"] + 1)
+
+        owned, new = list(self.stock), [teeth for teeth in self.extras if teeth not in self.stock]
+        ones, twos = Products(product(owned)), Products(product(owned, owned))
+        new_ones, new_twos = Products(product(new)), Products([*product(owned, new), *product(new, owned)])
+        self.owned_sizes = [(ones, ones), (twos, twos)]
+        self.one_new_size = [(ones, new_ones), (new_ones, ones), (twos, new_twos), (new_twos, twos)]
+
+    def distances(self, train):
+        """Returns the distances between the shafts, by name, or None if the train doesn't fit."""
+        meshed = [self.module * sum(train[at : at + 2]) / 2 for at in range(0, len(train), 2)]
+        if len(train) == 2:
+            apart, shafts = {"drive_to_screw": meshed[0]}, ["drive", "screw"]
+        else:
+            span = Fraction(min(sum(meshed), self.spacing["drive_to_screw"][1]))
+            if span < abs(meshed[0] - meshed[1]):
+                return None
+            apart = {"drive_to_stud": meshed[0], "stud_to_screw": meshed[1], "drive_to_screw": span}
+            shafts = ["drive", "stud", "stud", "screw"]
+
+        for name, distance in apart.items():
+            low, high = self.spacing[name]
+            largest = max(teeth for teeth, shaft in zip(train, shafts) if shaft in name)
+            gap = distance - (self.module * (largest + 2) + self.machine["shaft_diameter_mm"]) / 2
+            if not low <= distance <= high or gap < self.machine["clearance_mm"]:
+                return None
+        return apart
+
+    def cut(self, train):
+        return self.lead * Fraction(prod(train[::2]), prod(train[1::2]))
+
+    def error(self, thread, train):
+        wanted = millimeters(thread["pitch"])
+        return thread["length_mm"] / wanted * (self.cut(train) - wanted)
+
+    def by_lacking_gears(self, thread, choices):
+        """Groups the trains that are within the thread's tolerance by the gears that they lack."""
+        ratio = millimeters(thread["pitch"]) / self.lead
+        slack = ratio * thread.get("tolerance_mm", 0) / thread["length_mm"]
+        found = defaultdict(list)
+        for drivers, driven in choices:
+            for train in drivers.driving(driven, ratio - slack, ratio + slack):
+                found[tuple((Counter(train) - self.stock).elements())].append(train)
+        return found
+
+    def best(self, thread, trains):
+        ranked = sorted(trains, key=lambda train: (abs(self.error(thread, train)), len(train), sum(train), train))
+        return next(filter(self.distances, ranked), None)
+
+    def best_owned(self, thread):
+        return self.best(thread, self.by_lacking_gears(thread, self.owned_sizes)[()])
+
+    def best_extra(self, missing):
+        """Returns the gear, and the threads that it gives with their trains, of which there may be none."""
+        gains = defaultdict(list)
+        for thread in missing:
+            found = self.by_lacking_gears(thread, self.owned_sizes + self.one_new_size)
+            for extra in self.extras:
+                if train := self.best(thread, found[extra,]):
+                    gains[extra].append((thread, train))
+
+        def rank(extra):
+            return len(gains[extra]), sum(self.error(*setup) == 0 for setup in gains[extra]), -extra
+
+        extra = max(self.extras, key=rank)
+        return extra, gains[extra]
+
+    def row(self, thread, train):
+        wanted = f"{thread['name']} {thread['pitch']} {decimal(Fraction(thread['length_mm']))}"
+        if train is None:
+            return f"{wanted} missing"
+
+        error, apart = self.error(thread, train), self.distances(train)
+        a, *on_stud, d = train
+        return " ".join(map(str, [
+            wanted, "approximate" if error else "exact", a, *(on_stud or "--"), d,
+            six_places(floor(self.cut(train) * 10**6 + Fraction(1, 2))),
+            f"{'+' if error > 0 else '-'}{six_places(ceil(abs(error) * 10**6))}" if error else 0,
+            *(decimal(apart[name]) if name in apart else "-" for name in DISTANCES),
+        ]))
+
+    def chart(self):
+        """Returns the chart's lines, without its titles, legend or alignment."""
+        setups = [(thread, self.best_owned(thread)) for thread in self.threads]
+        lines = [f"Setup chart for a lead of {self.machine['lead']}", *(self.row(*setup) for setup in setups)]
+        missing = [thread for thread, train in setups if train is None]
+        if not missing:
+            return lines + ["No thread is missing, so no extra gear is needed."]
+
+        summary = f"{len(missing)} {'thread is' if len(missing) == 1 else 'threads are'} missing."
+        extra, gained = self.best_extra(missing)
+        if not gained:
+            return lines + [f"{summary} No single extra gear would help."]
+
+        gear = f"one {'more' if extra in self.stock else 'new'} {extra}-tooth gear"
+        lines.append(f"{summary} Add {gear} to make {len(gained)} possible:")
+        return lines + [self.row(*setup) for setup in gained]
+
+
+def checked_chart(job):
+    """Runs $PROGRAM on the job, and returns the lines that it prints, once they agree with the reference's."""
+    source = json.dumps(job)
+    done = subprocess.run([os.environ["PROGRAM"]], input=source, capture_output=True, text=True, check=True)
+    lines = done.stdout.splitlines()
+    printed = [" ".join(line.split()) for line in lines[:-3] if line and not line.startswith("Thread ")]
+    for got, expected in zip(printed, Reference(source).chart(), strict=True):
+        assert got == expected, f"printed:  {got}\nexpected: {expected}\njob: {source}"
+    return lines
