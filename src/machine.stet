@@ -77,6 +77,22 @@ pub spec fn fits_at(machine: Machine, train: Train, span: Int) -> Bool {
   }
 }
 
+pub spec fn runs_within(machine: Machine, pair: Pair, limits: Limits) -> Bool {
+  distance = meshed(machine, pair)
+  allows(limits, distance) and clears(machine, max(pair.driver, pair.driven), distance)
+}
+
+// So a search of only the pairs that run within their limits misses no train that fits.
+pub proof fn fitting_trains_have_running_pairs(machine: Machine, train: Train, span: Int) {
+  require fits_at(machine, train, span)
+
+  claim match train {
+    :two(pair) => runs_within(machine, pair, machine.spacing_mm.drive_to_screw)
+    :four(first, second) => runs_within(machine, first, machine.spacing_mm.drive_to_stud)
+      and runs_within(machine, second, machine.spacing_mm.stud_to_screw)
+  }
+}
+
 // Whether there's a stud just for four gears, and it's where both pairs mesh. These are the two
 // distances that `fits_at` judges.
 pub spec fn is_stud_for(machine: Machine, train: Train, stud: Stud?) -> Bool {
@@ -110,6 +126,8 @@ fn Machine.room_for(self, teeth: Teeth) -> Distance {
 
 // Whether the pair can run on two shafts with these limits, whatever is on the third.
 pub fn Machine.can_mesh(self, pair: Pair, limits: Limits) -> Bool {
+  claim result == runs_within(self, pair, limits)
+
   distance = @center_distance(pair)
   to_distance(limits.min) <= distance <= to_distance(limits.max)
     and @room_for(pair.driver) <= distance
