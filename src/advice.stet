@@ -48,6 +48,7 @@ pub fn recommend(plan: Plan) -> Advice? {
   proposals = matcher.propose_extras(job)
   var options = List<Advice>()
   for extra, trains in proposals {
+    // Each proposal so far has become an option that gives as many threads.
     invariant every gear, proposed in proposals {
       _rest.has(gear) or any option in options {
         threads_cut(option.plan) == proposed.count(train => train is not none)

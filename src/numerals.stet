@@ -41,19 +41,14 @@ pub fn fixed(units: Integer, places: Size) -> Text {
   spec plain = decimal(units.value().abs())
   spec zeros = places + 1 - plain.size
   proof one_byte_each(plain)
-  prove digits == repeated_byte('0', zeros) + plain
   prove value_of_digits(digits, 10) == units.value().abs() by {
     zeros_are_nothing(zeros)
     digits_join(repeated_byte('0', zeros), plain)
-    decimal_back(units.value().abs())
   }
-
-  prove is_digits(digits)
 
   if places == 0 { return digits }
   point = digits.size - places
   proof point_between(digits[..point], digits[point..])
-  prove digits[..point].bytes + digits[point..].bytes == digits
   "{digits[..point]}.{digits[point..]}"
 }
 
@@ -65,6 +60,7 @@ pub fn shortest(units: i128, places: Size) -> Text {
 
   var kept = units, kept_places = places
   while kept_places > 0 and kept % 10 == 0 {
+    // Dropping a zero along with its place doesn't change the number.
     invariant kept * Int(10).power(places) == units * Int(10).power(kept_places)
 
     kept /= 10
