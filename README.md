@@ -51,14 +51,28 @@ A job is a JSON file like [examples/lathe.json](examples/lathe.json). Lengths ar
 Two gears, A and D, mesh directly and cut lead × A/D. With four, A drives B and C drives D, B and C turn together on a stud, and they cut lead × A/B × C/D.
 
 ## What's proved
-Nothing is proved about the Python. Each setup that it proposes is checked on every run, and if one fails there's no chart. It's proved that no setup can skip the check, and that one which passes has these properties:
+**Pitches.** A pitch in mm, inches or tpi is read as exactly the fraction that was written, with 25.4 mm to the inch. Every pitch above 0 that's written as above is accepted, unless it has too many digits.
+
+**Setups.** Nothing is proved about the Python. Each setup that it proposes is checked on every run, and if one fails there's no chart. It's proved that no setup can skip the check, that the check refuses only gears that aren't in stock, don't fit or are out of tolerance, and that a setup which passes has these properties:
 
 - It uses no more copies of a gear than the inventory holds. Under the recommendation, that's the inventory and the one extra gear.
 - It's marked exact if, and only if, the ratios are equal as fractions.
-- Its gears mesh within the spacing limits, and clear the other shafts. The test for that also turns down no arrangement that could fit.
+- At the distances that it gives, including the stud's two, its gears mesh within the spacing limits and clear the other shafts.
+- The pitch that it cuts is the lead times the gears' ratio.
 - Its error is the error over the whole workpiece, and is within the thread's tolerance.
 
+**Missing threads.** Python is given every pair of gears that a train which fits could use, and a thread is missing just when Python proposes no train for it. That Python finds a train if there is one is only tested.
+
+**The recommendation.** It's worked out for just the threads that have no setup. The gear is in the allowed range, gives at least one of them a setup, and no other gear that Python proposed gives more. There's none only if no proposed gear gives any. That Python proposes every useful gear is only tested.
+
+**The chart's rows.** Each row shows its own thread and that thread's setup, with each value in its column. Lengths and distances are shown exactly, the pitch that's cut is rounded to the nearest millionth, and the error has its sign and is rounded away from zero.
+
+The proofs take the geometry in [NOTES.md](NOTES.md) as given, and can't show that it's your machine's.
+
 ## What's only tested
-- That a thread gets its most accurate setup, that a missing thread has none, and that no other extra gear would give more. These are compared with trying every arrangement, on small generated jobs.
-- Reading the job, including turning inches and tpi into fractions.
-- Printing the chart, including its rounding, the pitch that's cut and the stud's two distances. A script works out every printed setup of a large job again.
+- That a thread gets its most accurate setup, that a missing thread has none, and that no other extra gear would give more. These are compared in two ways, both with metric and inch leads, pitches in all three units, and the extra gear's range both given and left out:
+  - With trying every arrangement, on generated jobs. Those have up to nine gears for the setups, and up to six for the extra gear.
+  - With a second implementation, [test/reference.py](test/reference.py), which works out the whole chart. That's on 60 seeded jobs of up to 30 gears, and two jobs of 101.
+- Reading the rest of the job from JSON: its gears, lengths, limits and tolerances, and which pitch goes where.
+- Turning the rows into the printed page: the table's layout, and the sentences around it, including the one that names the extra gear.
+- The exit codes.
