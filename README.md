@@ -53,7 +53,7 @@ Two gears, A and D, mesh directly and cut lead × A/D. With four, A drives B and
 ## What's proved
 **Pitches.** A pitch in mm, inches or tpi is read as exactly the fraction that was written, with 25.4 mm to the inch. Every pitch above 0 that's written as above is accepted, unless it has too many digits.
 
-**Setups.** Nothing is proved about the Python. Each setup that it proposes is checked on every run, and if one fails there's no chart. It's proved that no setup can skip the check, that the check refuses only gears that aren't in stock, don't fit or are out of tolerance, and that a setup which passes has these properties:
+**Setups.** Nothing is proved about the Python. Each setup that it proposes is checked on every run, and if one fails there's no chart. It's proved that no setup can skip the check, that the check refuses a setup only if it isn't in stock, doesn't fit or is out of tolerance, and that a setup which passes has these properties:
 
 - It uses no more copies of a gear than the inventory holds. Under the recommendation, that's the inventory and the one extra gear.
 - It's marked exact if, and only if, the ratios are equal as fractions.
