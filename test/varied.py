@@ -48,16 +48,16 @@ def random_pitch(rng, lead, gears, wished_for):
     return rng.choice([f"{pitch} mm", f"{pitch / INCH} in", f"{INCH / pitch} tpi"])
 
 
-def random_job(rng):
+def random_job(rng, max_gears=30, tolerances=(0, 0, 0.0005, 0.01)):
     machine = random_machine(rng)
-    gears = rng.choices(range(15, 131, rng.choice([1, 5])), k=rng.randint(4, 30))
+    gears = rng.choices(range(15, 131, rng.choice([1, 5])), k=rng.randint(4, max_gears))
     wished_for = [rng.choice(gears), rng.randint(10, 127), rng.randint(128, 200)]
     threads = [
         {
             "name": f"t{number}",
             "pitch": random_pitch(rng, machine["lead"], gears, wished_for),
             "length_mm": rng.choice([6.35, 25, 100, 1200.5]),
-            "tolerance_mm": rng.choice([0, 0, 0.0005, 0.01]),
+            "tolerance_mm": rng.choice(tolerances),
         }
         for number in range(10)
     ]
@@ -93,7 +93,11 @@ checked_chart({
 
 seen = Counter()
 for seed in range(int(sys.argv[1]) if sys.argv[1:] else 60):
-    seen.update(outcomes(checked_chart(random_job(random.Random(seed)))))
+    rng = random.Random(seed)
+    seen.update(outcomes(checked_chart(random_job(rng))))
+
+    # With loose tolerances, it's the fit that decides. The reference is slow there, so these have fewer gears.
+    checked_chart(random_job(rng, max_gears=10, tolerances=(0.05, 0.25, 1)))
 
 # Jobs in which nothing could be cut would agree too.
 print(seen)
