@@ -1,7 +1,7 @@
 // Which one gear to add, so that the most missing threads become possible.
 import ./gears { Teeth }
 import ./jobs { Job }
-import ./matcher
+import ./matcher { Extras, Matcher, Search }
 import ./plans { Plan, threads_cut, threads_cut_exactly }
 import ./setups
 
@@ -14,11 +14,8 @@ spec fn adds_one_gear(advice: Advice, job: Job) -> Bool {
     and job.extra_gear.min <= advice.extra <= job.extra_gear.max
 }
 
-spec fn is_for_missing_threads(job: Job, plan: Plan) -> Bool {
-  job.threads == plans.threads_without_setup(plan)
-    and job.machine == plan.job.machine
-    and job.gears == plan.job.gears
-    and job.extra_gear == plan.job.extra_gear
+spec fn unfinished(plan: Plan) -> Job {
+  Job { ..plan.job, threads: plans.threads_without_setup(plan) }
 }
 
 spec fn gain(recommended: Advice?) -> Int {
@@ -33,19 +30,21 @@ pub fn recommend(plan: Plan) -> Advice? {
       and threads_cut(advice.plan) > 0
   }
 
+  claim before Matcher.best_trains_by_extra(search, extras) {
+    search == Search(unfinished(plan)) and extras == Extras(unfinished(plan))
+  }
+
   // Python is asked if any thread is missing, and no gear that it proposes gives more threads.
   claim if succeeds and plans.threads_without_setup(plan).size > 0 {
-    any matcher.propose_extras(asked) returned proposals {
-      is_for_missing_threads(asked, plan) and every _, trains in proposals {
-        trains.count(train => train is not none) <= gain(result)
-      }
+    any Matcher.best_trains_by_extra(_, _) returned proposals {
+      every _, trains in proposals { trains.count(train => train is not none) <= gain(result) }
     }
   }
 
   job = Job { ..plan.job, threads: plan.missing_threads() }
   if job.threads.is_empty() { return none }
 
-  proposals = matcher.propose_extras(job)
+  proposals = Matcher.best_trains_by_extra(Search(job), Extras(job))
   var options = List<Advice>()
   for extra, trains in proposals {
     // Each proposal so far has become an option that gives as many threads.

@@ -57,14 +57,14 @@ test "there's no advice if nothing is missing, or if one gear isn't enough" {
 }
 
 test "a gear that Python lists with no train isn't recommended" {
-  Matcher.best_trains_by_extra.answer_next(:ok(Map.of_pairs([(50, [none])])))
+  Matcher.best_trains_by_extra.answer_next(Map.of_pairs([(50, [none])]))
   expect extra_for(job_for(["3 mm"], [40])) is none
 }
 
 test "wrong advice from Python is refused" {
   job = Job { ..job_for(["3 mm"], [40]), extra_gear: TeethRange { min: 50, max: 90 } }
   (extra, train): (Teeth, Train) = each((50, two(50, 50)), (40, two(40, 40)), (60, two(40, 60)))
-  Matcher.best_trains_by_extra.answer_next(:ok(Map.of_pairs([(extra, [some(train)])])))
+  Matcher.best_trains_by_extra.answer_next(Map.of_pairs([(extra, [some(train)])]))
   expect extra_for(job) fails setups.WrongAnswer {}
 }
 

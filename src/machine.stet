@@ -82,14 +82,28 @@ pub spec fn runs_within(machine: Machine, pair: Pair, limits: Limits) -> Bool {
   allows(limits, distance) and clears(machine, max(pair.driver, pair.driven), distance)
 }
 
+// Whether a gear at one end of a train of four can clear the shaft at the other end.
+spec fn suits_an_end(machine: Machine, teeth: Teeth) -> Bool {
+  clears(machine, teeth, 2 * machine.spacing_mm.drive_to_screw.max.units)
+}
+
+pub spec fn runs_first(machine: Machine, pair: Pair) -> Bool {
+  runs_within(machine, pair, machine.spacing_mm.drive_to_stud)
+    and suits_an_end(machine, pair.driver)
+}
+
+pub spec fn runs_second(machine: Machine, pair: Pair) -> Bool {
+  runs_within(machine, pair, machine.spacing_mm.stud_to_screw)
+    and suits_an_end(machine, pair.driven)
+}
+
 // So a search of only the pairs that run within their limits misses no train that fits.
 pub proof fn fitting_trains_have_running_pairs(machine: Machine, train: Train, span: Int) {
   require fits_at(machine, train, span)
 
   claim match train {
     :two(pair) => runs_within(machine, pair, machine.spacing_mm.drive_to_screw)
-    :four(first, second) => runs_within(machine, first, machine.spacing_mm.drive_to_stud)
-      and runs_within(machine, second, machine.spacing_mm.stud_to_screw)
+    :four(first, second) => runs_first(machine, first) and runs_second(machine, second)
   }
 }
 
@@ -132,6 +146,73 @@ pub fn Machine.can_mesh(self, pair: Pair, limits: Limits) -> Bool {
   to_distance(limits.min) <= distance <= to_distance(limits.max)
     and @room_for(pair.driver) <= distance
     and @room_for(pair.driven) <= distance
+}
+
+fn Machine.can_be_at_end(self, teeth: Teeth) -> Bool {
+  @room_for(teeth) <= to_distance(@spacing_mm.drive_to_screw.max)
+}
+
+pub fn Machine.can_be_first(self, pair: Pair) -> Bool {
+  claim result == runs_first(self, pair)
+
+  @can_mesh(pair, @spacing_mm.drive_to_stud) and @can_be_at_end(pair.driver)
+}
+
+pub fn Machine.can_be_second(self, pair: Pair) -> Bool {
+  claim result == runs_second(self, pair)
+
+  @can_mesh(pair, @spacing_mm.stud_to_screw) and @can_be_at_end(pair.driven)
+}
+
+// One pair of a train of four, and what it asks of the other pair: the most teeth that its gear on
+// the stud may have, and the fewest that its two gears may have in all.
+pub data Half { pair: Pair, max_on_stud: Int, min_teeth: Int }
+
+// Whether the half's two limits admit just the second pairs that make a train which fits.
+pub spec fn is_first_half(machine: Machine, half: Half) -> Bool {
+  every second: Pair {
+    if runs_first(machine, half.pair) and runs_second(machine, second) {
+      (machine.span_for(:four(half.pair, second)) is not none)
+        == (second.driver <= half.max_on_stud and second.driver + second.driven >= half.min_teeth)
+    }
+  }
+}
+
+pub spec fn is_second_half(machine: Machine, half: Half) -> Bool {
+  every first: Pair {
+    if runs_first(machine, first) and runs_second(machine, half.pair) {
+      (machine.span_for(:four(first, half.pair)) is not none)
+        == (first.driven <= half.max_on_stud and first.driver + first.driven >= half.min_teeth)
+    }
+  }
+}
+
+pub fn Machine.first_half(self, pair: Pair) -> Half {
+  claim result.pair == pair and is_first_half(self, result)
+
+  @half(pair, on_stud: pair.driven)
+}
+
+pub fn Machine.second_half(self, pair: Pair) -> Half {
+  claim result.pair == pair and is_second_half(self, result)
+
+  @half(pair, on_stud: pair.driver)
+}
+
+fn Machine.half(self, pair: Pair, on_stud: Teeth) -> Half {
+  distance = @center_distance(pair)
+  max_on_stud = on_stud + (distance - @room_for(on_stud)).floor_div(@module_mm.units)
+
+  // The other pair has to keep its far shaft clear of this gear, and to cover the rest of the span.
+  other_distance = max(@room_for(on_stud), to_distance(@spacing_mm.drive_to_screw.min) - distance)
+  min_teeth = (other_distance - 1).floor_div(@module_mm.units) + 1
+
+  // A limit that no pair can meet is brought into an Int's range, where still none can.
+  Half {
+    pair,
+    max_on_stud: Int(max(max_on_stud, 0)),
+    min_teeth: Int(min(min_teeth, 2 * gears.max_teeth + 1)),
+  }
 }
 
 // Returns how far apart to set the drive shaft and the lead screw, or none if the train doesn't

@@ -69,6 +69,6 @@ test "a mistake in the job exits with 2, and prints no chart" {
 }
 
 test "a wrong answer from Python exits with 1, and prints no chart" {
-  Matcher.best_trains.answer_next(:ok([two(20, 40), none]))
+  Matcher.best_trains.answer_next([two(20, 40), none])
   expect run_on(job_json) == 1 and Stdout.out == ""
 }

@@ -57,10 +57,10 @@ class SortedPairs:
 
 
 class Choice:
-    """The best train that fits and is in the window, of those offered so far."""
+    """The best train in the window, of those offered so far."""
 
-    def __init__(self, window, fits):
-        self.window, self.fits = window, fits
+    def __init__(self, window):
+        self.window = window
         self.train = self.rank = self.error = None
 
     def offer(self, pairs):
@@ -71,11 +71,8 @@ class Choice:
         if error > self.window.max_error or (self.rank is not None and rank >= self.rank):
             return False
 
-        train = Train.two(*pairs) if len(pairs) == 1 else Train.four(*pairs)
-        if not self.fits(train):
-            return False
-
-        self.train, self.rank, self.error = train, rank, error
+        self.train = Train.two(*pairs) if len(pairs) == 1 else Train.four(*pairs)
+        self.rank, self.error = rank, error
         return True
 
 
@@ -90,32 +87,39 @@ def twos(window, direct):
     return ((pair,) for pair in direct.completing(window))
 
 
-def combinations(window, halves, partners):
-    """Yields each pair and partner whose joint ratio is in the window, which the caller may narrow as it goes."""
-    for pair in halves.pairs:
-        for partner in partners.completing(window, *pair):
-            yield pair, partner
+def fours_from_first(window, halves, seconds):
+    """Yields each train of four that fits and is in the window, which the caller may narrow as it goes."""
+    for first, max_on_stud, min_teeth in halves:
+        for second in seconds.completing(window, *first):
+            if second.driver <= max_on_stud and second.driver + second.driven >= min_teeth:
+                yield first, second
 
 
-def owned_trains(window, owned):
-    return chain(twos(window, owned.direct), combinations(window, owned.first, owned.second))
+def fours_from_second(window, halves, firsts):
+    for second, max_on_stud, min_teeth in halves:
+        for first in firsts.completing(window, *second):
+            if first.driven <= max_on_stud and first.driver + first.driven >= min_teeth:
+                yield first, second
 
 
-def trains_with_new_size(window, owned, new):
+def owned_trains(window, search, owned):
+    return chain(twos(window, owned.direct), fours_from_first(window, search.first_halves, owned.second))
+
+
+def trains_with_new_size(window, search, new):
     """There are many more new pairs than owned ones, so it's always the new half that's looked up."""
     yield from twos(window, new.direct)
-    yield from combinations(window, owned.first, new.second)
-    for second, first in combinations(window, owned.second, new.first):
-        yield first, second
+    yield from fours_from_first(window, search.first_halves, new.second)
+    yield from fours_from_second(window, search.second_halves, new.first)
 
 
-def best_trains(search, fits):
+def best_trains(search):
     stock, owned = Counter(search.inventory), Places(search.meshes)
 
     def best_train(thread):
         window = Window(thread, search.lead)
-        choice = Choice(window, fits)
-        for pairs in owned_trains(window, owned):
+        choice = Choice(window)
+        for pairs in owned_trains(window, search, owned):
             if not lacking(pairs, stock) and choice.offer(pairs):
                 window.allow(choice.error)
         return choice.train
@@ -123,15 +127,15 @@ def best_trains(search, fits):
     return [best_train(thread) for thread in search.threads]
 
 
-def best_trains_by_extra(search, extras, fits):
+def best_trains_by_extra(search, extras):
     stock, owned, new = Counter(search.inventory), Places(search.meshes), Places(extras.meshes)
     trains = defaultdict(lambda: [None] * len(search.threads))
     for index, thread in enumerate(search.threads):
         window = Window(thread, search.lead)
-        choices = defaultdict(lambda: Choice(window, fits))
+        choices = defaultdict(lambda: Choice(window))
 
         # The extra gear is either another copy of a size that's owned, or a new size.
-        for pairs in chain(owned_trains(window, owned), trains_with_new_size(window, owned, new)):
+        for pairs in chain(owned_trains(window, search, owned), trains_with_new_size(window, search, new)):
             match lacking(pairs, stock):
                 case [extra] if extras.sizes.min <= extra <= extras.sizes.max:
                     if choices[extra].offer(pairs):

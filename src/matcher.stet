@@ -1,8 +1,8 @@
 // Asks Python's fractions module which trains match a thread. matcher.py answers the port. It knows
-// no geometry, so it's given the pairs that can mesh, and asks `fits` about a whole train.
+// no geometry, so it's given the pairs that can mesh, and what each asks of a train's other half.
 import ./gears { Pair, Teeth, Train }
 import ./jobs { Job, TeethRange }
-import ./machine { Machine, runs_within }
+import ./machine { Half, Machine, runs_first, runs_second, runs_within }
 import ./pitch { Pitch }
 import ./threads { Thread }
 
@@ -11,10 +11,9 @@ pub data Meshes { direct: List<Pair> = [], first: List<Pair> = [], second: List<
 
 // Whether the pair is listed in each place where it can mesh.
 spec fn lists(meshes: Meshes, pair: Pair, lathe: Machine) -> Bool {
-  spacing = lathe.spacing_mm
-  (meshes.direct.has(pair) or not runs_within(lathe, pair, spacing.drive_to_screw))
-    and (meshes.first.has(pair) or not runs_within(lathe, pair, spacing.drive_to_stud))
-    and (meshes.second.has(pair) or not runs_within(lathe, pair, spacing.stud_to_screw))
+  (meshes.direct.has(pair) or not runs_within(lathe, pair, lathe.spacing_mm.drive_to_screw))
+    and (meshes.first.has(pair) or not runs_first(lathe, pair))
+    and (meshes.second.has(pair) or not runs_second(lathe, pair))
 }
 
 fn Meshes.add(edit self, pair: Pair, lathe: Machine) {
@@ -24,11 +23,18 @@ fn Meshes.add(edit self, pair: Pair, lathe: Machine) {
   }
 
   if lathe.can_mesh(pair, lathe.spacing_mm.drive_to_screw) { @direct.push(pair) }
-  if lathe.can_mesh(pair, lathe.spacing_mm.drive_to_stud) { @first.push(pair) }
-  if lathe.can_mesh(pair, lathe.spacing_mm.stud_to_screw) { @second.push(pair) }
+  if lathe.can_be_first(pair) { @first.push(pair) }
+  if lathe.can_be_second(pair) { @second.push(pair) }
 }
 
-pub data Search { lead: Pitch, threads: List<Thread>, inventory: List<Teeth>, meshes: Meshes }
+pub data Search {
+  lead: Pitch,
+  threads: List<Thread>,
+  inventory: List<Teeth>,
+  meshes: Meshes,
+  first_halves: List<Half>,
+  second_halves: List<Half>,
+}
 
 pub fn Search.new(job: Job) -> Search {
   claim result.lead == job.machine.lead
@@ -39,6 +45,11 @@ pub fn Search.new(job: Job) -> Search {
       lists(result.meshes, pair, job.machine)
     }
   }
+
+  claim result.first_halves.map(half => half.pair) == result.meshes.first
+  claim result.second_halves.map(half => half.pair) == result.meshes.second
+  claim every half in result.first_halves { machine.is_first_half(job.machine, half) }
+  claim every half in result.second_halves { machine.is_second_half(job.machine, half) }
 
   sizes = Set.of(job.gears)
   var meshes = Meshes {}
@@ -62,7 +73,14 @@ pub fn Search.new(job: Job) -> Search {
     }
   }
 
-  Search { lead: job.machine.lead, threads: job.threads, inventory: job.gears, meshes }
+  Search {
+    lead: job.machine.lead,
+    threads: job.threads,
+    inventory: job.gears,
+    first_halves: meshes.first.map(pair => job.machine.first_half(pair)),
+    second_halves: meshes.second.map(pair => job.machine.second_half(pair)),
+    meshes,
+  }
 }
 
 // The gears that could be added, and the pairs that those of a new size make with the inventory's.
@@ -110,26 +128,8 @@ pub fn Extras.new(job: Job) -> Extras {
 
 pub port Matcher {
   // Returns each thread's best train, or none if no train is within its tolerance.
-  best_trains(search: Search, fits: nonblocking fn(Train) -> Bool) readonly -> List<Train?>
+  best_trains(search: Search) readonly -> List<Train?>
 
   // For each extra gear that helps, returns each thread's best train of those that need that gear.
-  best_trains_by_extra(search: Search, extras: Extras, fits: nonblocking fn(Train) -> Bool) readonly
-    -> Map<Teeth, List<Train?>>
-}
-
-// A claim can't name the result of an operation that takes a function, so it names these two.
-pub fn propose_trains(job: Job) -> List<Train?> {
-  claim before Matcher.best_trains(search) { search == Search(job) }
-
-  Matcher.best_trains(Search(job), train => job.machine.span_for(train) is not none)
-}
-
-pub fn propose_extras(job: Job) -> Map<Teeth, List<Train?>> {
-  claim before Matcher.best_trains_by_extra(search, extras) {
-    search == Search(job) and extras == Extras(job)
-  }
-
-  Matcher.best_trains_by_extra(Search(job), Extras(job), train => {
-    job.machine.span_for(train) is not none
-  })
+  best_trains_by_extra(search: Search, extras: Extras) readonly -> Map<Teeth, List<Train?>>
 }

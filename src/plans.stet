@@ -1,7 +1,7 @@
 // A job, with the best setup for each of its threads.
 import ./gears { Train }
 import ./jobs { Job }
-import ./matcher
+import ./matcher { Matcher, Search }
 import ./setups { Setup, WrongAnswer }
 import ./threads { Thread }
 
@@ -34,10 +34,12 @@ spec fn follows(plan: Plan, trains: [Train?]) -> Bool {
 pub fn Plan.new(job: Job) -> Plan {
   claim if succeeds { result.job == job }
   claim if succeeds {
-    any matcher.propose_trains(asked) returned trains { asked == job and follows(result, trains) }
+    any Matcher.best_trains(asked) returned trains {
+      asked == Search(job) and follows(result, trains)
+    }
   }
 
-  Plan.checked(job, matcher.propose_trains(job))
+  Plan.checked(job, Matcher.best_trains(Search(job)))
 }
 
 pub fn Plan.checked(job: Job, trains: [Train?]) -> Plan {

@@ -50,7 +50,7 @@ test "a wrong answer from Python is refused" {
     [none, none],
   )
 
-  Matcher.best_trains.answer_next(:ok(answer))
+  Matcher.best_trains.answer_next(answer)
   expect Plan(job_for(thread("1.5 mm"), [20, 40, 80])) fails WrongAnswer {}
 }
 
