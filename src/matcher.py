@@ -5,7 +5,7 @@ from fractions import Fraction
 from itertools import chain
 from math import prod
 
-from stet import Train
+from stet import Meshes, Train
 
 
 def ratio_of(pairs):
@@ -127,18 +127,38 @@ def best_trains(search):
     return [best_train(thread) for thread in search.threads]
 
 
+def widening(first, last):
+    """Yields errors that grow until the last."""
+    while first < last:
+        yield first
+        first *= 8
+    yield last
+
+
+def without(meshes, sizes):
+    return Meshes(*(list(filter(sizes.isdisjoint, pairs)) for pairs in (meshes.direct, meshes.first, meshes.second)))
+
+
 def best_trains_by_extra(search, extras):
     stock, owned, new = Counter(search.inventory), Places(search.meshes), Places(extras.meshes)
-    trains = defaultdict(lambda: [None] * len(search.threads))
-    for index, thread in enumerate(search.threads):
+
+    def best_by_extra(thread):
         window = Window(thread, search.lead)
-        choices = defaultdict(lambda: Choice(window))
+        choices, found = defaultdict(lambda: Choice(window)), {}
 
-        # The extra gear is either another copy of a size that's owned, or a new size.
-        for pairs in chain(owned_trains(window, search, owned), trains_with_new_size(window, search, new)):
-            match lacking(pairs, stock):
-                case [extra] if extras.sizes.min <= extra <= extras.sizes.max:
-                    if choices[extra].offer(pairs):
-                        trains[extra][index] = choices[extra].train
+        # A loose tolerance can admit millions of trains. So the window starts at about the gap between two owned
+        # pairs' ratios. A new size drops out once it has a train, since a wider window can't give it a better one.
+        for error in widening(window.ratio / (1 + len(stock) ** 2), window.max_error):
+            window.allow(error)
+            unmatched = Places(without(extras.meshes, found.keys() - stock.keys())) if found else new
 
-    return dict(trains)
+            # The extra gear is either another copy of a size that's owned, or a new size.
+            for pairs in chain(owned_trains(window, search, owned), trains_with_new_size(window, search, unmatched)):
+                match lacking(pairs, stock):
+                    case [extra] if extras.sizes.min <= extra <= extras.sizes.max:
+                        if choices[extra].offer(pairs):
+                            found[extra] = choices[extra].train
+        return found
+
+    by_thread = [best_by_extra(thread) for thread in search.threads]
+    return {extra: [found.get(extra) for found in by_thread] for extra in set().union(*by_thread)}
