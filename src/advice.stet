@@ -1,5 +1,5 @@
 // Which one gear to add, so that the most missing threads become possible.
-import ./gears { Teeth }
+import ./gears { Teeth, Train }
 import ./jobs { Job }
 import ./matcher { Extras, Matcher, Search }
 import ./plans { Plan, threads_cut, threads_cut_exactly }
@@ -16,6 +16,11 @@ spec fn adds_one_gear(advice: Advice, job: Job) -> Bool {
 
 spec fn unfinished(plan: Plan) -> Job {
   Job { ..plan.job, threads: plans.threads_without_setup(plan) }
+}
+
+spec fn is_usable(extra: Teeth, trains: [Train?], job: Job) -> Bool {
+  job.extra_gear.min <= extra <= job.extra_gear.max
+    and plans.are_usable(trains, job, job.gears + [extra])
 }
 
 spec fn gain(recommended: Advice?) -> Int {
@@ -38,6 +43,13 @@ pub fn recommend(plan: Plan) -> Advice? {
   claim if succeeds and plans.threads_without_setup(plan).size > 0 {
     any Matcher.best_trains_by_extra(_, _) returned proposals {
       every _, trains in proposals { trains.count(train => train is not none) <= gain(result) }
+    }
+  }
+
+  // The harm: good advice never costs the engineer the chart.
+  claim if fails {
+    any Matcher.best_trains_by_extra(_, _) returned proposals {
+      any extra, trains in proposals { not is_usable(extra, trains, unfinished(plan)) }
     }
   }
 

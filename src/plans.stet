@@ -1,5 +1,5 @@
 // A job, with the best setup for each of its threads.
-import ./gears { Train }
+import ./gears { Teeth, Train }
 import ./jobs { Job }
 import ./matcher { Matcher, Search }
 import ./setups { Setup, WrongAnswer }
@@ -18,10 +18,10 @@ spec fn are_sound(found: [Setup?], job: Job) -> Bool {
 }
 
 // Whether there's an answer for each thread, and each train among them can cut its thread.
-spec fn are_usable(trains: [Train?], job: Job) -> Bool {
+pub spec fn are_usable(trains: [Train?], job: Job, inventory: [Teeth]) -> Bool {
   trains.size == job.threads.size and every index in 0..trains.size {
     if trains[index] is some(train) {
-      setups.can_cut(train, job.machine, job.gears, job.threads[index])
+      setups.can_cut(train, job.machine, inventory, job.threads[index])
     }
   }
 }
@@ -33,17 +33,16 @@ spec fn follows(plan: Plan, trains: [Train?]) -> Bool {
 
 pub fn Plan.new(job: Job) -> Plan {
   claim if succeeds { result.job == job }
-  claim if succeeds {
-    any Matcher.best_trains(asked) returned trains {
-      asked == Search(job) and follows(result, trains)
-    }
+  claim any Matcher.best_trains(asked) returned trains {
+    asked == Search(job)
+      and if succeeds { follows(result, trains) } else { not are_usable(trains, job, job.gears) }
   }
 
   Plan.checked(job, Matcher.best_trains(Search(job)))
 }
 
 pub fn Plan.checked(job: Job, trains: [Train?]) -> Plan {
-  claim succeeds == are_usable(trains, job)
+  claim succeeds == are_usable(trains, job, job.gears)
   claim if succeeds { result.job == job and follows(result, trains) }
   claim if succeeds {
     threads_cut(result) == trains.count(train => train is not none)
