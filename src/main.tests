@@ -50,6 +50,13 @@ test "the chart says when nothing is missing, and when no gear would help" {
   expect Stdout.out.contains("\n1 thread is missing. No single extra gear would help.\n")
 }
 
+test "if only some sizes were tried, the chart says which" {
+  // A 127 would help.
+  source = example.replace(`"gears"`, `"extra_gear": { "min": 20, "max": 60 }, "gears"`)
+  expect run_on(source) == 0
+  expect Stdout.out.contains(" missing. No single extra gear of 20 to 60 teeth would help.\n")
+}
+
 test "advice for a second copy says so, and lists only the threads that it gives" {
   source = job_json.replace("20, 40, 40, 60, 80", "50").replace("1.5 mm", "3 mm")
   expect run_on(source) == 0
