@@ -1,4 +1,6 @@
 import big { Integer }
+import ./jobs { Job, TeethRange }
+import ./model { VariedJob }
 
 fn fraction(top: Int, bottom: Int) -> Fraction {
   Fraction { numerator: Integer.from_int(top), denominator: Integer.from_int(bottom) }
@@ -16,4 +18,17 @@ test "a distance is shown exactly" {
   expect distance_text(200_000_000) == "100"
   expect distance_text(125_000_000) == "62.5"
   expect distance_text(1) == "0.0000005"
+}
+
+test "if the chart says that no gear would help, none would" (
+  varied: VariedJob,
+  least: u8,
+  more: u8,
+) {
+  extra_gear = TeethRange { min: 1 + least, max: 1 + least + more }
+  job = Job { ..varied.job(gear_count: 4), extra_gear }
+  plan = Plan(job)
+  if render(plan, advice.recommend(plan)).contains("No single extra gear would help.") {
+    expect model.best_purchase(job, 1, model.too_many_teeth(job.machine)) is none
+  }
 }
