@@ -12,12 +12,13 @@
 3. I'm never offered gears that collide or can't mesh, however accurate they are.
 4. The error on the chart is the error over my whole workpiece, and is within my tolerance.
 5. A thread is called missing only if my gears can't cut it, and otherwise gets their most accurate setup.
-6. If I buy the one recommended gear, I can cut every thread that it promises, and no other gear would give me more.
+6. If I buy the one recommended gear, I can cut every thread that it promises, and no other gear of a size that I allow would give me more.
 
 ## Other rules
 - Of two setups that are as accurate, the one with fewer gears wins, then the one with fewer teeth in all, and then the one with the smaller A, B or C.
 - Of two extra gears that give as many threads, the one that cuts more of them exactly wins, and then the smaller.
 - The extra gear may be another copy of one that's owned. A gear that would only improve a thread that's already possible isn't recommended.
+- If the job limits the extra gear's size, only those sizes are tried. If none helps, the chart names the range.
 - With four gears, the drive shaft and the lead screw are set as far apart as their limits and the gears allow.
 - A value that's exactly at a spacing limit, the clearance or the tolerance is accepted.
 - An error is printed to six places and rounded away from zero, so only an exact thread shows 0.

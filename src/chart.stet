@@ -3,6 +3,7 @@ import big
 import unicode
 import ./advice { Advice }
 import ./gears { Train }
+import ./jobs
 import ./machine { Distance, Stud }
 import ./numerals { number_in, spells }
 import ./plans { Plan }
@@ -100,7 +101,12 @@ fn advice_text(plan: Plan, recommended: Advice?) -> Text {
   if missing == 0 { return "No thread is missing, so no extra gear is needed.\n" }
 
   summary = "{missing.with_noun("thread is", "threads are")} missing."
-  best = recommended else return "{summary} No single extra gear would help.\n"
+  best = recommended else {
+    tried = plan.job.extra_gear
+    sizes = if tried == jobs.any_size { "" } else { " of {tried.min} to {tried.max} teeth" }
+    return "{summary} No single extra gear{sizes} would help.\n"
+  }
+
   gear = "one {if plan.job.gears.has(best.extra) { "more" } else { "new" }} {best.extra}-tooth gear"
   gained = tabulate(rows(best.plan, with_missing: false))
   "{summary} Add {gear} to make {best.plan.possible_count()} possible:\n\n{gained}"

@@ -25,10 +25,16 @@ test "if the chart says that no gear would help, none would" (
   least: u8,
   more: u8,
 ) {
-  extra_gear = TeethRange { min: 1 + least, max: 1 + least + more }
+  extra_gear = each(TeethRange { min: 1 + least, max: 1 + least + more }, jobs.any_size)
   job = Job { ..varied.job(gear_count: 4), extra_gear }
   plan = Plan(job)
-  if render(plan, advice.recommend(plan)).contains("No single extra gear would help.") {
+  text = render(plan, advice.recommend(plan))
+  (_, some(rest)) = text.cut_text("No single extra gear") else return
+
+  // Unless the sentence names the range, it speaks for every size.
+  if rest.starts_with(" of {extra_gear.min} to {extra_gear.max} teeth") {
+    expect model.best_purchase(job, extra_gear.min, extra_gear.max) is none
+  } else {
     expect model.best_purchase(job, 1, model.too_many_teeth(job.machine)) is none
   }
 }

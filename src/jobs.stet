@@ -6,11 +6,13 @@ import ./threads { Thread }
 
 pub data TeethRange { min: Teeth, max: Teeth } where min <= max, "has a min that's above its max"
 
+pub const any_size = TeethRange { min: 1, max: gears.max_teeth }
+
 pub data Job {
   machine: Machine,
   gears: List<Teeth>,  // an item for each copy
   threads: List<Thread>,
-  extra_gear: TeethRange = TeethRange { min: 1, max: gears.max_teeth },  // what may be recommended
+  extra_gear: TeethRange = any_size,  // what may be recommended
 }
 
 Job is Json

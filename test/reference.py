@@ -60,6 +60,7 @@ class Reference:
         most = ceil(2 * max(high for _, high in self.spacing.values()) / self.module)
         extras = job.get("extra_gear", {"min": 1, "max": most})
         self.extras = range(extras["min"], extras["max"] + 1)
+        self.sizes_tried = f" of {extras['min']} to {extras['max']} teeth" if "extra_gear" in job else ""
 
         owned, new = list(self.stock), [teeth for teeth in self.extras if teeth not in self.stock]
         ones, twos = Products(product(owned)), Products(product(owned, owned))
@@ -151,7 +152,7 @@ class Reference:
         summary = f"{len(missing)} {'thread is' if len(missing) == 1 else 'threads are'} missing."
         extra, gained = self.best_extra(missing)
         if not gained:
-            return lines + [f"{summary} No single extra gear would help."]
+            return lines + [f"{summary} No single extra gear{self.sizes_tried} would help."]
 
         gear = f"one {'more' if extra in self.stock else 'new'} {extra}-tooth gear"
         lines.append(f"{summary} Add {gear} to make {len(gained)} possible:")
