@@ -43,10 +43,12 @@ A job is a JSON file like [examples/lathe.json](examples/lathe.json). Lengths ar
 | `machine.module_mm` | The size of the gears' teeth. For a diametral pitch P, it's 25.4 / P. |
 | `machine.shaft_diameter_mm` | The diameter of the shafts, with any bushes or nuts that a gear could hit. |
 | `machine.clearance_mm` | The least gap between a gear's teeth and a shaft that it isn't on. |
-| `machine.spacing_mm` | The `min` and `max` distance between centers, for `drive_to_screw`, `drive_to_stud` and `stud_to_screw`. Make them equal for shafts that can't move. |
+| `machine.spacing_mm` | The `min` and `max` distance between centers, for `drive_to_screw`, `drive_to_stud` and `stud_to_screw`. For shafts that can't move, see below. |
 | `gears` | Each gear's number of teeth, listed once for each copy. |
 | `threads` | Each has a `name`, a `pitch`, the workpiece's `length_mm`, and optionally `tolerance_mm`, the most error over that length. Without one, it has to be exact. |
 | `extra_gear` | Optional. The `min` and `max` teeth of a gear that may be recommended. By default, it's any size that fits. |
+
+Gears mesh at exactly the module times half their teeth, with no allowance for play. So for shafts that can't move, give the distance less and plus the play that you allow. Equal limits only suit a module that's exact in six places. A diametral pitch of 18 is a module of 1.411111, at which 48 and 96 teeth mesh at 101.599992 mm, so shafts 4 inches apart need limits such as 101.599 and 101.601.
 
 Two gears, A and D, mesh directly and cut lead × A/D. With four, A drives B and C drives D, B and C turn together on a stud, and they cut lead × A/B × C/D.
 

@@ -8,6 +8,15 @@ test "two gears mesh only within the limits, which count as inside" {
   expect not fits(two(40, 59)) and not fits(two(61, 80))
 }
 
+test "with a rounded module, shafts that can't move need a little play" {
+  // At a diametral pitch of 18, these gears mesh at 4 inches.
+  (min, max, is_enough): (Length, Length, Bool) =
+    each((101.6, 101.6, false), (101.599, 101.601, true))
+  spacing_mm = Spacing { ..lathe().spacing_mm, drive_to_screw: Limits { min, max } }
+  machine = Machine { ..lathe(), module_mm: 1.411111, spacing_mm }
+  expect (machine.span_for(two(48, 96)) is not none) == is_enough
+}
+
 test "a gear can be too small to keep its partner off its shaft" {
   expect fits(two(16, 100)) and not fits(two(15, 100))
   expect fits(two(100, 16)) and not fits(two(100, 15))
