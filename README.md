@@ -30,7 +30,7 @@ Two gears turn the screw the other way from four, so set the reverser to suit.
 Lengths are in mm. Error is over the whole length, and + means too long.
 ```
 
-The last three columns are the distances to set between the shafts' centers. With no file, the job is read from standard input. The exit code is 0 if the chart was printed, even with missing threads, 2 for a bad job or command line, 3 if the chart couldn't be written, and 1 if Python's answer failed its check.
+The last three columns are the distances to set between the shafts' centers. With no file, the job is read from standard input. The exit code is 0 if the chart was printed, even with missing threads, 2 for a bad job or command line or a missing `main.foreign`, 3 if the chart couldn't be written, 1 if Python's answer failed its check, and 101 if Python crashed. A closed pipe, as with `| head`, ends it quietly with 141.
 
 A set of 101 gears with 100 threads takes 2 to 7 seconds. It takes much longer if so large a set has loose tolerances and almost nothing fits.
 

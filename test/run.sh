@@ -31,6 +31,14 @@ code=0
 test "$code" = 3
 expect_text err 'the chart is incomplete'
 
+# Descriptor 4 is a pipe whose reader has gone.
+mkfifo pipe
+exec 3<> pipe 4> pipe 3<&-
+code=0
+"$PROGRAM" "$example" >&4 2> err || code=$?
+test "$code" = 141
+test ! -s err
+
 expect_exit 2 "$PROGRAM" missing
 expect_text err 'no such file or folder'
 
