@@ -4,7 +4,9 @@
 - **Is there an idler?** The spec names only two-gear and four-gear arrangements, so there's none: two gears mesh directly. On a machine whose drive shaft and lead screw can't move, few pairs do.
 - **Which hand is the thread?** Two gears turn the screw the other way from four. The machine is taken to have a reverser, and the chart reminds the operator to set it.
 - **How close is close enough?** The spec gives no tolerance, so each thread has its own. A thread without one has to be exact.
-- **What collides?** The spec gives no geometry. All three shafts are taken to pass through both planes of gears, and each gear has to clear the two shafts that it isn't on. Guards and covers aren't modeled.
+- **What collides?** The spec gives no geometry. All three shafts are taken to pass through both planes of gears, and each gear has to clear the two shafts that it isn't on. With four gears, A and D are in different planes, so they may overlap. Guards and covers aren't modeled.
+- **How small or large a gear can be made?** The spec doesn't say, so by default any size that fits may be recommended, and a tie goes to the smaller. Undercut teeth and a gear's own bore aren't checked: at module 3, with 14 mm shafts and 0.5 mm of clearance, it can be a 7-tooth gear that's 13.5 mm across the roots. The alternative is to require `extra_gear`, or to give it a default such as 18 to 200.
+- **How much play may a mesh have?** None is assumed, so the spacing limits have to include it. The alternative is a field for the play, or one for the diametral pitch, which the module can only round.
 
 ## Rules that must always hold
 1. No setup uses more copies of a gear than I own.

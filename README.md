@@ -32,7 +32,7 @@ Lengths are in mm. Error is over the whole length, and + means too long.
 
 The last three columns are the distances to set between the shafts' centers. With no file, the job is read from standard input. The exit code is 0 if the chart was printed, even with missing threads, 2 for a bad job or command line or a missing `main.foreign`, 3 if the chart couldn't be written, 1 if Python's answer failed its check, and 101 if Python crashed. A closed pipe, as with `| head`, ends it quietly with 141.
 
-A set of 101 gears with 100 threads takes 2 to 7 seconds. It takes much longer if so large a set has loose tolerances and almost nothing fits.
+A set of 101 gears with 100 threads takes 2 to 7 seconds. If tolerances are loose and almost nothing fits, each missing thread can add a second or so. Every size of extra gear that the spacing allows is tried, so if the limits are very wide, give `extra_gear` too. Without it, that set takes over 10 seconds at limits of 10 m, and over a minute and 2 GB at 100 m.
 
 ## The job
 A job is a JSON file like [examples/lathe.json](examples/lathe.json). Lengths are in millimeters, with up to six places. A pitch is a decimal or a fraction with a unit, such as `"1.25 mm"`, `"1/3 mm"`, `"3/16 in"` or `"11.5 tpi"`.
@@ -63,9 +63,9 @@ Two gears, A and D, mesh directly and cut lead × A/D. With four, A drives B and
 - The pitch that it cuts is the lead times the gears' ratio.
 - Its error is the error over the whole workpiece, and is within the thread's tolerance.
 
-**Missing threads.** Python is given every pair of gears that a train which fits could use, and a thread is missing just when Python proposes no train for it. That Python finds a train if there is one is only tested.
+**Missing threads.** Python is given every pair of gears that a train which fits could use, along with limits that say exactly which two of those make four gears that fit. A thread is missing just when Python proposes no train for it. That Python finds a train if there is one is only tested.
 
-**The recommendation.** It's worked out for just the threads that have no setup. The gear is in the allowed range, gives at least one of them a setup, and no other gear that Python proposed gives more. There's none only if no proposed gear gives any. That Python proposes every useful gear is only tested.
+**The recommendation.** It's worked out for just the threads that have no setup. The gear is in the allowed range, gives at least one of them a setup, and no other gear that Python proposed gives more. There's none only if no proposed gear gives any. Python's proposals are refused only if a gear is outside the range, or its setups fail the check. That Python proposes every useful gear is only tested.
 
 **The chart's rows.** Each row shows its own thread and that thread's setup, with each value in its column. Lengths and distances are shown exactly, the pitch that's cut is rounded to the nearest millionth, and the error has its sign and is rounded away from zero.
 
@@ -74,7 +74,8 @@ The proofs take the geometry in [NOTES.md](NOTES.md) as given, and can't show th
 ## What's only tested
 - That a thread gets its most accurate setup, that a missing thread has none, and that no other extra gear would give more. These are compared in two ways, both with metric and inch leads, pitches in all three units, and the extra gear's range both given and left out:
   - With trying every arrangement, on generated jobs. Those have up to nine gears for the setups, and up to six for the extra gear.
-  - With a second implementation, [test/reference.py](test/reference.py), which works out the whole chart. That's on 60 seeded jobs of up to 30 gears, and two jobs of 101.
+  - With a second implementation, [test/reference.py](test/reference.py), which works out the whole chart. That's on 60 seeded jobs of up to 30 gears, 60 of up to 10 with loose tolerances, and two jobs of 101.
+- That the search ends in good time with 101 gears on a cramped machine.
 - Reading the rest of the job from JSON: its gears, lengths, limits and tolerances, and which pitch goes where.
-- Turning the rows into the printed page: the table's layout, and the sentences around it, including the one that names the extra gear.
+- Turning the rows into the printed page: the table's titles and layout, and the sentences around it, including the one that names the extra gear.
 - The exit codes.
