@@ -2,7 +2,7 @@ import ./gears { Train }
 import ./jobs { TeethRange }
 import ./machine { Length, Limits, Machine, Spacing }
 import ./matcher { Matcher }
-import ./model { Purchase, SmallJob, VariedJob }
+import ./model { Purchase, SmallJob, VariedJob, VariedThread }
 import ./samples { lathe, thread, two }
 
 fn job_for(pitches: [Str], inventory: [Teeth]) -> Job {
@@ -80,5 +80,29 @@ test "the advice is what trying every extra gear finds" (small: SmallJob) {
 
 test "with no range, the advice is what trying every size finds" (varied: VariedJob) {
   job = varied.job(gear_count: 4)
+  expect purchase_for(job) == model.best_purchase(job, 1, model.too_many_teeth(job.machine))
+}
+
+test "so it is for a pitch in tpi with many digits" {
+  plain = VariedThread {
+    places: [0; 4],
+    is_two: false,
+    unit: :mm,
+    drift: 0,
+    tolerance: 0,
+    length: 0,
+  }
+
+  long = VariedThread { ..plain, places: [8, 0, 0, 0], unit: :tpi, drift: 5 }
+  job = VariedJob {
+    lead: 6,
+    gears: [0, 0, 8, 0, 0, 0, 0, 0, 0],
+    wished_for: [0, 0],
+    threads: [long, plain, plain, plain],
+    module: 1,
+    shaft: 0,
+    limits: [(0, 0); 3],
+  }.job(gear_count: 4)
+
   expect purchase_for(job) == model.best_purchase(job, 1, model.too_many_teeth(job.machine))
 }

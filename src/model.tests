@@ -75,10 +75,13 @@ fn Candidate.beats(self, other: Candidate) -> Bool {
 }
 
 pub fn best(lathe: Machine, inventory: [Teeth], thread: Thread) -> Candidate? {
+  // The lead's share of the pitch is put in lowest terms, so that the products below fit in Ints.
+  top = lathe.lead.numerator * thread.pitch.denominator
+  bottom = lathe.lead.denominator * thread.pitch.numerator
+  common = top.gcd(bottom)
   var winner: Candidate? = none
   for train in arrangements(inventory) {
-    var cut = lathe.lead.numerator * thread.pitch.denominator
-    var wanted = lathe.lead.denominator * thread.pitch.numerator
+    var cut = top / common, wanted = bottom / common
     for index, teeth in train {
       if index % 2 == 0 { cut *= teeth } else { wanted *= teeth }
     }
@@ -170,7 +173,7 @@ pub fn SmallJob.job(self) -> Job {
 
 // Varied jobs have more gears, any lead, pitches in every unit, and no range for the extra gear.
 // Few pitches can be cut by chance, so each thread is made from gears that are owned or wished for.
-type Unit = mm | inch | tpi
+pub type Unit = mm | inch | tpi
 type Place = Int where 0 <= it <= 10
 type Halves = Int where 1 <= it <= 4  // of a millimeter
 type AnyTeeth = Int where 0 <= it <= 115
