@@ -65,6 +65,31 @@ test "advice for a second copy says so, and lists only the threads that it gives
   expect rest.contains("M10") and not rest.contains("1/4 UNC")
 }
 
+// At module 3, a 7-tooth gear is 13.5 mm across the roots of its teeth.
+const coarse_job = `
+  {
+    "machine": {
+      "lead": "6 mm", "module_mm": 3, "shaft_diameter_mm": 14, "clearance_mm": 0.5,
+      "spacing_mm": {
+        "drive_to_screw": { "min": 90, "max": 220 },
+        "drive_to_stud": { "min": 60, "max": 270 },
+        "stud_to_screw": { "min": 60, "max": 270 }
+      }
+    },
+    "gears": [20, 40, 60, 80],
+    "threads": [{ "name": "T1", "pitch": "0.7 mm", "length_mm": 25 }]
+  }
+  `
+
+fn with_range(source: Str, least: Int, most: Int) -> Text {
+  source.replace(`"gears"`, "\"extra_gear\": \{ \"min\": {least}, \"max\": {most} }, \"gears\"")
+}
+
+test "a new gear that can't go on the shaft isn't recommended, though it's in the range" {
+  expect run_on(with_range(coarse_job.replace("14", each("14", "13.5")), 1, 10)) == 0
+  expect Stdout.out.contains(" missing. No single extra gear of 1 to 10 teeth would help.\n")
+}
+
 test "a thread's name can't add a line to the chart" {
   expect run_on(job_json.replace("M10", `M10\nM12\u001b`)) == 0
   expect Stdout.out.contains("M10\u{fffd}M12\u{fffd}  1.5 mm")
