@@ -1,12 +1,16 @@
 // Which one gear to add, so that the most missing threads become possible.
 import ./gears { Teeth, Train }
 import ./jobs { Job }
+import ./machine
 import ./matcher { Extras, Matcher, Search }
 import ./plans { Plan, threads_cut, threads_cut_exactly }
 import ./setups
 
 // The plan is for just the threads that were missing, with the extra gear in its inventory.
-pub data Advice { extra: Teeth, plan: Plan }
+pub type Advice { pub readonly extra: Teeth, pub readonly plan: Plan }
+  // The harm: nobody is told to buy a new size that would lose its teeth when it's bored.
+  claim @plan.job.gears.count(gear => gear == @extra) > 1
+    or machine.has_rim(@plan.job.machine, @extra)
 
 spec fn adds_one_gear(advice: Advice, job: Job) -> Bool {
   advice.plan.job.machine == job.machine

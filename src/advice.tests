@@ -106,3 +106,41 @@ test "so it is for a pitch in tpi with many digits" {
 
   expect purchase_for(job) == model.best_purchase(job, 1, model.too_many_teeth(job.machine))
 }
+
+type FewTeeth = Int where 3 <= it <= 20
+
+test "so it is when the shafts are about as wide as a useful gear's roots" (
+  useful: FewTeeth,
+  more: [FewTeeth; 3],
+  is_owned: Bool,
+  is_coarse: Bool,
+) {
+  module_mm: Length = if is_coarse { 1.5 } else { 1 }
+  roots = module_mm.units * (2 * useful - 5) / 2
+  wide = Limits { min: 1, max: 60 }
+  machine = Machine {
+    ..lathe(),
+    module_mm,
+    shaft_diameter_mm: Length.units(roots + each(-62_500, 0, 62_500)),
+    clearance_mm: 0.0625,  // With much more, no partner would clear such a shaft anyway.
+    spacing_mm: Spacing { drive_to_screw: wide, drive_to_stud: wide, stud_to_screw: wide },
+  }
+
+  (a, b, c) = (useful + more[0], useful + more[1], useful + more[2])
+  ratios = [
+    (useful, a),
+    (b, useful),
+    (useful * c, a * b),
+    (useful * useful, a * b),
+    (useful + 1, c),
+  ]
+  pitches = ratios.map(((top, bottom)) => "{3 * top}/{bottom} mm")
+  job = Job {
+    machine,
+    gears: if is_owned { [a, b, c, useful] } else { [a, b, c] },
+    threads: pitches.map(pitch => thread(pitch)),
+    extra_gear: TeethRange { min: 1, max: 40 },
+  }
+
+  expect purchase_for(job) == model.best_purchase(job, 1, 40)
+}

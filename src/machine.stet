@@ -1,7 +1,8 @@
 // The machine's three shafts, and which trains physically fit on them.
 //
 // Gears are standard spur gears: one with n teeth rolls on a circle of n modules across, and the
-// tips of its teeth stand one module beyond that. Each shaft passes through both planes of gears.
+// tips of its teeth stand one module beyond that. Their roots lie 1.25 modules inside it. Each
+// shaft passes through both planes of gears.
 import ./gears { Pair, Teeth, Train }
 import ./pitch { Pitch }
 
@@ -47,6 +48,11 @@ spec fn gap(machine: Machine, teeth: Teeth, distance: Int) -> Int {
 
 spec fn clears(machine: Machine, teeth: Teeth, distance: Int) -> Bool {
   gap(machine, teeth, distance) >= 2 * machine.clearance_mm.units
+}
+
+// Whether the gear is wider across its roots, which is module * (teeth - 2.5), than its own shaft.
+pub spec fn has_rim(machine: Machine, teeth: Teeth) -> Bool {
+  machine.module_mm.units * (10 * teeth - 25) > 10 * machine.shaft_diameter_mm.units
 }
 
 // Whether the train works with the drive shaft and the lead screw `span` apart.

@@ -28,7 +28,7 @@ fn arrangements(inventory: [Teeth]) -> List<List<Teeth>> {
   found
 }
 
-// A small job's lengths are all halves of a millimeter, so its floats are exact.
+// A small job's lengths are all sixteenths of a millimeter, so its floats are exact.
 fn is_within(limits: Limits, distance: F64) -> Bool {
   F64(limits.min) <= distance <= F64(limits.max)
 }
@@ -109,11 +109,16 @@ pub fn too_many_teeth(lathe: Machine) -> Teeth {
   (2 * farthest.units).ceil_div(lathe.module_mm.units)
 }
 
-// Tries each extra gear of these sizes on each missing thread.
+fn is_too_small(lathe: Machine, teeth: Teeth) -> Bool {
+  F64(lathe.module_mm) * (F64(teeth) - 2.5) <= F64(lathe.shaft_diameter_mm)
+}
+
+// Tries each extra gear of these sizes on each missing thread, except a new one that's too small.
 pub fn best_purchase(job: Job, least: Teeth, most: Teeth) -> Purchase? {
   missing = job.threads.filter(wanted => best(job.machine, job.gears, wanted) is none)
   var winner: Purchase? = none, best_score = (0, 0)
   for extra in least..=most {
+    if is_too_small(job.machine, extra) and not job.gears.has(extra) { continue }
     found = missing.map(wanted => best(job.machine, job.gears + [extra], wanted))
     score = (found.count(one => one is not none), found.count(one => one?.error_top == 0))
     if score > best_score {
