@@ -12,10 +12,16 @@ pub type Advice { pub readonly extra: Teeth, pub readonly plan: Plan }
   claim @plan.job.gears.count(gear => gear == @extra) > 1
     or machine.has_rim(@plan.job.machine, @extra)
 
+// A gear that's owned is taken as it is, so another copy of it may have any roots.
+spec fn may_recommend(extra: Teeth, job: Job) -> Bool {
+  job.extra_gear.min <= extra <= job.extra_gear.max
+    and (job.gears.has(extra) or machine.has_rim(job.machine, extra))
+}
+
 spec fn adds_one_gear(advice: Advice, job: Job) -> Bool {
   advice.plan.job.machine == job.machine
     and advice.plan.job.gears == job.gears + [advice.extra]
-    and job.extra_gear.min <= advice.extra <= job.extra_gear.max
+    and may_recommend(advice.extra, job)
 }
 
 spec fn unfinished(plan: Plan) -> Job {
@@ -23,8 +29,7 @@ spec fn unfinished(plan: Plan) -> Job {
 }
 
 spec fn is_usable(extra: Teeth, trains: [Train?], job: Job) -> Bool {
-  job.extra_gear.min <= extra <= job.extra_gear.max
-    and plans.are_usable(trains, job, job.gears + [extra])
+  may_recommend(extra, job) and plans.are_usable(trains, job, job.gears + [extra])
 }
 
 spec fn gain(recommended: Advice?) -> Int {
@@ -63,6 +68,8 @@ pub fn recommend(plan: Plan) -> Advice? {
   proposals = Matcher.best_trains_by_extra(Search(job), Extras(job))
   var options = List<Advice>()
   for extra, trains in proposals {
+    invariant every option in options { adds_one_gear(option, plan.job) }
+
     // Each proposal so far has become an option that gives as many threads.
     invariant every gear, proposed in proposals {
       _rest.has(gear) or any option in options {
@@ -71,6 +78,7 @@ pub fn recommend(plan: Plan) -> Advice? {
     }
 
     if not (job.extra_gear.min <= extra <= job.extra_gear.max) { fail setups.WrongAnswer {} }
+    if not (job.machine.can_mount(extra) or job.gears.has(extra)) { fail setups.WrongAnswer {} }
     enlarged = Job { ..copy job, gears: copy job.gears + [extra] }
     options.push(Advice { extra, plan: Plan.checked(enlarged, trains) })
   }

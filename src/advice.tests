@@ -43,7 +43,7 @@ test "with no range, the extra gear may be as small as can mesh, or as large as 
   fixed = Limits { min: distance, max: distance }
   machine = Machine {
     ..lathe(),
-    shaft_diameter_mm: 0.5,
+    shaft_diameter_mm: 0.499999,
     clearance_mm: 0.25,
     spacing_mm: Spacing { ..lathe().spacing_mm, drive_to_screw: fixed },
   }

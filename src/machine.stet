@@ -139,6 +139,12 @@ pub fn Machine.stud_for(self, train: Train) -> Stud? {
   Stud { from_drive: @center_distance(first), from_screw: @center_distance(second) }
 }
 
+pub fn Machine.can_mount(self, teeth: Teeth) -> Bool {
+  claim result == has_rim(self, teeth)
+
+  i128(@module_mm.units) * (2 * teeth - 5) > to_distance(@shaft_diameter_mm)
+}
+
 // How near to a gear's center the center of another shaft may be.
 fn Machine.room_for(self, teeth: Teeth) -> Distance {
   i128(@module_mm.units) * (teeth + 2) + @shaft_diameter_mm.units + to_distance(@clearance_mm)

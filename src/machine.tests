@@ -22,6 +22,16 @@ test "a gear can be too small to keep its partner off its shaft" {
   expect fits(two(100, 16)) and not fits(two(100, 15))
 }
 
+test "a gear can be mounted only if its roots are wider than the shaft" {
+  machine = Machine { ..lathe(), module_mm: 3, shaft_diameter_mm: 13.5 }
+  expect machine.can_mount(8) and not machine.can_mount(each(1..8))
+  expect Machine { ..machine, shaft_diameter_mm: 13.499999 }.can_mount(7)
+
+  // These roots are wider by half of the smallest length that can be written.
+  expect Machine { ..machine, module_mm: 0.000001, shaft_diameter_mm: 0.000004 }.can_mount(7)
+  expect Machine { ..machine, module_mm: 9_000_000_000_000 }.can_mount(gears.max_teeth)
+}
+
 test "each pair of four has its own limits" {
   expect fits(four(25, 25, 30, 60)) and not fits(four(24, 25, 30, 60))
   expect fits(four(90, 90, 60, 60)) and not fits(four(91, 90, 60, 60))

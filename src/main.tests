@@ -90,6 +90,40 @@ test "a new gear that can't go on the shaft isn't recommended, though it's in th
   expect Stdout.out.contains(" missing. No single extra gear of 1 to 10 teeth would help.\n")
 }
 
+test "a new gear whose roots are just wider than the shaft is recommended" {
+  expect run_on(with_range(coarse_job.replace("14", "13.499999"), 1, 10)) == 0
+  expect Stdout.out.contains("""
+    1 thread is missing. Add one new 7-tooth gear to make 1 possible:
+
+    Thread  Pitch   Length  Match  A  B  C   D      Cuts  Error  Drive-stud  Stud-screw  Drive-screw
+    T1      0.7 mm      25  exact  7  -  -  60  0.700000      0           -           -        100.5
+    """)
+}
+
+test "a gear that's owned is used, and another is recommended, whatever its roots" {
+  source = coarse_job
+    .replace("20, 40, 60, 80", "7, 60, 60")
+    .replace("}]", `}, { "name": "T2", "pitch": "49/600 mm", "length_mm": 25 }]`)
+  expect run_on(with_range(source, 1, 10)) == 0
+  expect Stdout.out.contains("""
+    T1      0.7 mm         25  exact    7  -  -  60  0.700000      0           -           -        100.5
+    T2      49/600 mm      25  missing
+
+    1 thread is missing. Add one more 7-tooth gear to make 1 possible:
+
+    Thread  Pitch      Length  Match  A   B  C   D      Cuts  Error  Drive-stud  Stud-screw  Drive-screw
+    T2      49/600 mm      25  exact  7  60  7  60  0.081667      0       100.5       100.5          201
+    """)
+
+  expect run_on(with_range(source, 8, 10)) == 0
+  expect Stdout.out.contains(" missing. No single extra gear of 8 to 10 teeth would help.\n")
+}
+
+test "a new gear that can't go on the shaft is refused if Python proposes it" {
+  Matcher.best_trains_by_extra.answer_next(Map.of_pairs([(7, [some(two(7, 60))])]))
+  expect run_on(with_range(coarse_job, 1, 10)) == 1 and Stdout.out == ""
+}
+
 test "a thread's name can't add a line to the chart" {
   expect run_on(job_json.replace("M10", `M10\nM12\u001b`)) == 0
   expect Stdout.out.contains("M10\u{fffd}M12\u{fffd}  1.5 mm")

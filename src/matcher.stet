@@ -84,12 +84,15 @@ pub fn Search.new(job: Job) -> Search {
 }
 
 // The gears that could be added, and the pairs that those of a new size make with the inventory's.
+// A new size that can't be mounted has no pairs, so Python finds no train for it.
 pub data Extras { sizes: TeethRange, meshes: Meshes }
 
 // Whether one of the pair is owned, and the other is a new size that's allowed and is below `end`.
 spec fn joins_new_size(pair: Pair, job: Job, end: Int) -> Bool {
   new = if job.gears.has(pair.driver) { pair.driven } else { pair.driver }
-  job.gears.has(pair.driver) != job.gears.has(pair.driven) and job.extra_gear.min <= new < end
+  job.gears.has(pair.driver) != job.gears.has(pair.driven)
+    and job.extra_gear.min <= new < end
+    and machine.has_rim(job.machine, new)
 }
 
 pub fn Extras.new(job: Job) -> Extras {
@@ -105,7 +108,7 @@ pub fn Extras.new(job: Job) -> Extras {
       if joins_new_size(pair, job, extra) { lists(meshes, pair, job.machine) }
     }
 
-    if owned.has(extra) { continue }
+    if owned.has(extra) or not job.machine.can_mount(extra) { continue }
     spec before = meshes
     for partner in owned {
       invariant every pair: Pair {

@@ -62,11 +62,15 @@ class Reference:
         self.extras = range(extras["min"], extras["max"] + 1)
         self.sizes_tried = f" of {extras['min']} to {extras['max']} teeth" if "extra_gear" in job else ""
 
-        owned, new = list(self.stock), [teeth for teeth in self.extras if teeth not in self.stock]
+        owned = list(self.stock)
+        new = [teeth for teeth in self.extras if teeth not in self.stock and self.can_be_bored(teeth)]
         ones, twos = Products(product(owned)), Products(product(owned, owned))
         new_ones, new_twos = Products(product(new)), Products([*product(owned, new), *product(new, owned)])
         self.owned_sizes = [(ones, ones), (twos, twos)]
         self.one_new_size = [(ones, new_ones), (new_ones, ones), (twos, new_twos), (new_twos, twos)]
+
+    def can_be_bored(self, teeth):
+        return self.module * (teeth - Fraction("2.5")) > self.machine["shaft_diameter_mm"]
 
     def distances(self, train):
         """Returns the distances between the shafts, by name, or None if the train doesn't fit."""
