@@ -3,7 +3,6 @@ import big
 import unicode
 import ./advice { Advice }
 import ./gears { Train }
-import ./jobs
 import ./machine { Distance, Stud }
 import ./numerals { number_in, spells }
 import ./plans { Plan }
@@ -103,8 +102,7 @@ fn advice_text(plan: Plan, recommended: Advice?) -> Text {
   summary = "{missing.with_noun("thread is", "threads are")} missing."
   best = recommended else {
     tried = plan.job.extra_gear
-    sizes = if tried == jobs.any_size { "" } else { " of {tried.min} to {tried.max} teeth" }
-    return "{summary} No single extra gear{sizes} would help.\n"
+    return "{summary} No single extra gear of {tried.min} to {tried.max} teeth would help.\n"
   }
 
   gear = "one {if plan.job.gears.has(best.extra) { "more" } else { "new" }} {best.extra}-tooth gear"

@@ -31,10 +31,7 @@ test "if the chart says that no gear would help, none would" (
   text = render(plan, advice.recommend(plan))
   (_, some(rest)) = text.cut_text("No single extra gear") else return
 
-  // Unless the sentence names the range, it speaks for every size.
-  if rest.starts_with(" of {extra_gear.min} to {extra_gear.max} teeth") {
-    expect model.best_purchase(job, extra_gear.min, extra_gear.max) is none
-  } else {
-    expect model.best_purchase(job, 1, model.too_many_teeth(job.machine)) is none
-  }
+  expect rest.starts_with(" of {extra_gear.min} to {extra_gear.max} teeth would help.\n")
+  most = min(extra_gear.max, model.too_many_teeth(job.machine))
+  expect model.best_purchase(job, extra_gear.min, most) is none
 }

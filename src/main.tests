@@ -46,8 +46,10 @@ test "a job's chart is printed" {
 test "the chart says when nothing is missing, and when no gear would help" {
   expect run_on(job_json.replace("20 tpi", "3 mm")) == 0
   expect Stdout.out.contains("\nNo thread is missing, so no extra gear is needed.\n")
-  expect run_on(job_json.replace("20 tpi", "1000 mm")) == 0
-  expect Stdout.out.contains("\n1 thread is missing. No single extra gear would help.\n")
+  expect run_on(with_range(job_json.replace("20 tpi", "1000 mm"), 1, 65_535)) == 0
+  expect Stdout.out.contains(
+    "\n1 thread is missing. No single extra gear of 1 to 65535 teeth would help.\n"
+  )
 }
 
 test "if only some sizes were tried, the chart says which" {

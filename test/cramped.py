@@ -24,7 +24,7 @@ def chart(spacing, pitches, tolerance):
 
 # With 850 typed for 85, no train reaches the lead screw.
 mistyped = chart({"drive_to_screw": (850, 1100)}, [f"{count} tpi" for count in range(8, 28)], tolerance=0.25)
-assert "20 threads are missing. No single extra gear would help." in mistyped
+assert "20 threads are missing. No single extra gear of 1 to 65535 teeth would help." in mistyped
 
 # Each of these rules out most trains in its own way, though their pairs mesh.
 WIDE = (45, 300)

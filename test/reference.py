@@ -15,6 +15,7 @@ from math import ceil, floor, prod
 
 INCH = Fraction("25.4")
 DISTANCES = ["drive_to_stud", "stud_to_screw", "drive_to_screw"]
+ANY_SIZE = {"min": 1, "max": 65535}
 
 
 def millimeters(pitch):
@@ -58,9 +59,9 @@ class Reference:
 
         # A larger gear would reach past the farthest that another shaft can be.
         most = ceil(2 * max(high for _, high in self.spacing.values()) / self.module)
-        extras = job.get("extra_gear", {"min": 1, "max": most})
-        self.extras = range(extras["min"], extras["max"] + 1)
-        self.sizes_tried = f" of {extras['min']} to {extras['max']} teeth" if "extra_gear" in job else ""
+        extras = job.get("extra_gear", ANY_SIZE)
+        self.extras = range(extras["min"], min(extras["max"], most) + 1)
+        self.sizes_tried = f"{extras['min']} to {extras['max']} teeth"
 
         owned = list(self.stock)
         new = [teeth for teeth in self.extras if teeth not in self.stock and self.can_be_bored(teeth)]
@@ -128,7 +129,7 @@ class Reference:
         def rank(extra):
             return len(gains[extra]), sum(self.error(*setup) == 0 for setup in gains[extra]), -extra
 
-        extra = max(self.extras, key=rank)
+        extra = max(self.extras, key=rank, default=None)
         return extra, gains[extra]
 
     def row(self, thread, train):
@@ -156,7 +157,7 @@ class Reference:
         summary = f"{len(missing)} {'thread is' if len(missing) == 1 else 'threads are'} missing."
         extra, gained = self.best_extra(missing)
         if not gained:
-            return lines + [f"{summary} No single extra gear{self.sizes_tried} would help."]
+            return lines + [f"{summary} No single extra gear of {self.sizes_tried} would help."]
 
         gear = f"one {'more' if extra in self.stock else 'new'} {extra}-tooth gear"
         lines.append(f"{summary} Add {gear} to make {len(gained)} possible:")
