@@ -3,10 +3,11 @@ import ./jobs { TeethRange }
 import ./machine { Length, Limits, Machine, Spacing }
 import ./matcher { Matcher }
 import ./model { Purchase, SmallJob, VariedJob, VariedThread }
-import ./samples { lathe, thread, two }
+import ./samples { any_size, lathe, thread, two }
 
 fn job_for(pitches: [Str], inventory: [Teeth]) -> Job {
-  Job { machine: lathe(), gears: inventory, threads: pitches.map(pitch => thread(pitch)) }
+  threads = pitches.map(pitch => thread(pitch))
+  Job { machine: lathe(), gears: inventory, threads, extra_gear: any_size }
 }
 
 fn extra_for(job: Job) -> Teeth? { recommend(Plan(job))?.extra }
@@ -37,7 +38,7 @@ test "only a gear in the given range is recommended" {
   expect extra_for(Job { ..job, extra_gear: TeethRange { min: 61, max: 79 } }) is none
 }
 
-test "with no range, the extra gear may be as small as can mesh, or as large as there is" {
+test "a range may allow an extra gear as small as can be mounted, or as large as there is" {
   (owned, wanted): (Teeth, Teeth) = each((50, 3), (65_000, 65_535))
   distance = Length.units(500_000 * (owned + wanted))
   fixed = Limits { min: distance, max: distance }
@@ -49,6 +50,20 @@ test "with no range, the extra gear may be as small as can mesh, or as large as 
   }
 
   expect extra_for(Job { ..job_for(["{3 * wanted}/{owned} mm"], [owned]), machine }) == wanted
+}
+
+test "with no range, a gear of 18 teeth or more still has to go on the shaft" {
+  limits = Limits { min: 30, max: 120 }
+  machine = Machine {
+    ..lathe(),
+    shaft_diameter_mm: 23.5,
+    clearance_mm: 0.25,
+    spacing_mm: Spacing { drive_to_screw: limits, drive_to_stud: limits, stud_to_screw: limits },
+  }
+
+  // 26 / 60 is exact and fits, but the 26 is only 23.5 mm across its roots.
+  expect purchase_for(Job { machine, gears: [60, 90], threads: [thread("1.3 mm")] })
+    == Purchase { extra: 39, trains: [some([39, 90])] }
 }
 
 test "there's no advice if nothing is missing, or if one gear isn't enough" {
@@ -78,7 +93,7 @@ test "the advice is what trying every extra gear finds" (small: SmallJob) {
   expect purchase_for(job) == model.best_purchase(job, job.extra_gear.min, job.extra_gear.max)
 }
 
-test "with no range, the advice is what trying every size finds" (varied: VariedJob) {
+test "with the widest range, the advice is what trying every size finds" (varied: VariedJob) {
   job = varied.job(gear_count: 4)
   expect purchase_for(job) == model.best_purchase(job, 1, model.too_many_teeth(job.machine))
 }
@@ -143,4 +158,10 @@ test "so it is when the shafts are about as wide as a useful gear's roots" (
   }
 
   expect purchase_for(job) == model.best_purchase(job, 1, 40)
+}
+
+test "with no range, the advice is what trying 18 to 200 teeth finds" (varied: VariedJob) {
+  drawn = varied.job(gear_count: 4)
+  job = Job { machine: drawn.machine, gears: drawn.gears, threads: drawn.threads }
+  expect purchase_for(job) == model.best_purchase(job, 18, 200)
 }

@@ -1,6 +1,7 @@
 import big { Integer }
 import ./jobs { Job, TeethRange }
 import ./model { VariedJob }
+import ./samples { any_size }
 
 fn fraction(top: Int, bottom: Int) -> Fraction {
   Fraction { numerator: Integer.from_int(top), denominator: Integer.from_int(bottom) }
@@ -25,7 +26,7 @@ test "if the chart says that no gear would help, none would" (
   least: u8,
   more: u8,
 ) {
-  extra_gear = each(TeethRange { min: 1 + least, max: 1 + least + more }, jobs.any_size)
+  extra_gear = each(TeethRange { min: 1 + least, max: 1 + least + more }, any_size)
   job = Job { ..varied.job(gear_count: 4), extra_gear }
   plan = Plan(job)
   text = render(plan, advice.recommend(plan))

@@ -6,13 +6,14 @@ import ./threads { Thread }
 
 pub data TeethRange { min: Teeth, max: Teeth } where min <= max, "has a min that's above its max"
 
-pub const any_size = TeethRange { min: 1, max: gears.max_teeth }
+// Smaller gears have undercut teeth.
+const usual_sizes = TeethRange { min: 18, max: 200 }
 
 pub data Job {
   machine: Machine,
   gears: List<Teeth>,  // an item for each copy
   threads: List<Thread>,
-  extra_gear: TeethRange = any_size,  // what may be recommended
+  extra_gear: TeethRange = usual_sizes,  // what may be recommended
 }
 
 Job is Json

@@ -16,6 +16,11 @@ test "a job is read" {
   }
 }
 
+test "a job with no range is the same job as one with 18 to 200" {
+  given = job_json.replace(`"gears"`, `"extra_gear": { "min": 18, "max": 200 }, "gears"`)
+  expect parse(job_json) == parse(given)
+}
+
 test "a mistake is refused with its place" {
   expect refusal("[20,", "[0,") == `"gears[0]": must be 1 to 65535`
   expect refusal("20 tpi", "20")

@@ -126,6 +126,45 @@ test "a new gear that can't go on the shaft is refused if Python proposes it" {
   expect run_on(with_range(coarse_job, 1, 10)) == 1 and Stdout.out == ""
 }
 
+test "with no range, a gear that can be made is recommended in place of a smaller one" {
+  expect run_on(coarse_job) == 0
+  expect Stdout.out.contains("""
+    1 thread is missing. Add one new 28-tooth gear to make 1 possible:
+
+    Thread  Pitch   Length  Match   A   B   C   D      Cuts  Error  Drive-stud  Stud-screw  Drive-screw
+    T1      0.7 mm      25  exact  20  60  28  80  0.700000      0         120         162          220
+    """)
+}
+
+// The one gear has 50 teeth, so another of n teeth cuts n / 50 mm or 50 / n mm.
+fn one_gear_job(pitches: [Str]) -> Text {
+  threads =
+    pitches.map(pitch => `{ "name": "T", "pitch": "?", "length_mm": 25 }`.replace("?", pitch))
+  `
+    {
+      "machine": {
+        "lead": "1 mm", "module_mm": 1, "shaft_diameter_mm": 10, "clearance_mm": 0.5,
+        "spacing_mm": {
+          "drive_to_screw": { "min": 30, "max": 200 },
+          "drive_to_stud": { "min": 30, "max": 200 },
+          "stud_to_screw": { "min": 30, "max": 200 }
+        }
+      },
+      "gears": [50],
+      "threads": [?]
+    }
+    `.replace("?", threads.join(", "))
+}
+
+test "with no range, a gear of 18 or 200 teeth is recommended, but not one of 17 or 201" {
+  expect run_on(one_gear_job(["0.34 mm", "0.36 mm", "4 mm"])) == 0
+  expect Stdout.out.contains("3 threads are missing. Add one new 18-tooth gear to make 1 possible")
+  expect run_on(one_gear_job(["0.34 mm", "4 mm", "4.02 mm", "50/201 mm"])) == 0
+  expect Stdout.out.contains("4 threads are missing. Add one new 200-tooth gear to make 1 possible")
+  expect run_on(one_gear_job(["0.34 mm", "4.02 mm"])) == 0
+  expect Stdout.out.contains(" missing. No single extra gear of 18 to 200 teeth would help.\n")
+}
+
 test "a thread's name can't add a line to the chart" {
   expect run_on(job_json.replace("M10", `M10\nM12\u001b`)) == 0
   expect Stdout.out.contains("M10\u{fffd}M12\u{fffd}  1.5 mm")

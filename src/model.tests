@@ -4,7 +4,7 @@ import ./gears { Teeth }
 import ./jobs { Job, TeethRange }
 import ./machine { Length, Limits, Machine, Millimeters, Spacing }
 import ./pitch { Pitch }
-import ./samples { pitch_of }
+import ./samples { any_size, pitch_of }
 import ./threads { Thread }
 
 // A train that works. Its error is error_top / error_bottom of the thread's length.
@@ -176,7 +176,7 @@ pub fn SmallJob.job(self) -> Job {
   }
 }
 
-// Varied jobs have more gears, any lead, pitches in every unit, and no range for the extra gear.
+// Varied jobs have more gears, any lead, pitches in every unit, and any size of extra gear.
 // Few pitches can be cut by chance, so each thread is made from gears that are owned or wished for.
 pub type Unit = mm | inch | tpi
 type Place = Int where 0 <= it <= 10
@@ -260,6 +260,7 @@ pub fn VariedJob.job(self, gear_count: Size) -> Job {
     },
     gears: owned,
     threads: @threads.map(varied => varied.thread(lead, sizes)),
+    extra_gear: any_size,
   }
 }
 

@@ -1,8 +1,11 @@
 // Values that several modules' tests share.
 import ./gears { Pair, Teeth, Train }
+import ./jobs { TeethRange }
 import ./machine { Length, Limits, Machine, Spacing }
 import ./pitch { Pitch }
 import ./threads { Thread, Tolerance }
+
+pub const any_size = TeethRange { min: 1, max: gears.max_teeth }
 
 pub fn two(driver: Teeth, driven: Teeth) -> Train { :two(Pair { driver, driven }) }
 

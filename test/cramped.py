@@ -6,6 +6,8 @@ import random
 import subprocess
 from pathlib import Path
 
+from reference import ANY_SIZE
+
 EXAMPLE = json.loads((Path(__file__).parent.parent / "examples/lathe.json").read_text())
 GEARS = list(range(20, 121))
 MAX_SECONDS = 60  # many times what a job needs, so that a slow machine passes
@@ -16,6 +18,7 @@ def chart(spacing, pitches, tolerance):
     source = json.dumps({
         "machine": EXAMPLE["machine"] | {"spacing_mm": EXAMPLE["machine"]["spacing_mm"] | limits},
         "gears": GEARS,
+        "extra_gear": ANY_SIZE,
         "threads": [{"name": "t", "pitch": pitch, "length_mm": 25, "tolerance_mm": tolerance} for pitch in pitches],
     })
     print(source, flush=True)

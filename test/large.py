@@ -3,7 +3,7 @@
 from collections import Counter
 from fractions import Fraction
 
-from reference import checked_chart
+from reference import ANY_SIZE, checked_chart
 
 GEARS = list(range(20, 121))
 LEAD, LENGTH, TOLERANCE = 6, 100, Fraction("0.0005")
@@ -22,6 +22,7 @@ def run():
             "spacing_mm": {name: {"min": low, "max": high} for name, (low, high) in SPACING.items()},
         },
         "gears": GEARS,
+        "extra_gear": ANY_SIZE,
         "threads": [
             {"name": name, "pitch": pitch, "length_mm": LENGTH, "tolerance_mm": float(TOLERANCE)}
             for name, pitch in PITCHES.items()

@@ -1,7 +1,7 @@
 """Draws jobs for the scripts that compare charts with the reference's."""
 from fractions import Fraction
 
-from reference import INCH, millimeters
+from reference import ANY_SIZE, INCH, millimeters
 
 LEADS = ["1.5 mm", "3 mm", "6 mm", "4 tpi", "8 tpi", "11.5 tpi", "1/4 in", "0.1 in", "9.424778 mm"]
 MODULES = [0.7, 1, 1.25, 1.411111, 1.5875, 2]
@@ -55,7 +55,7 @@ def random_job(rng, max_gears=30, tolerances=(0, 0, 0.0005, 0.01)):
         }
         for number in range(10)
     ]
-    job = {"machine": machine, "gears": gears, "threads": threads}
+    job = {"machine": machine, "gears": gears, "threads": threads, "extra_gear": ANY_SIZE}
     if rng.random() < 0.25:
         job["extra_gear"] = {"min": rng.randint(1, 60), "max": rng.randint(60, 130)}
     return job

@@ -59,7 +59,7 @@ class Reference:
 
         # A larger gear would reach past the farthest that another shaft can be.
         most = ceil(2 * max(high for _, high in self.spacing.values()) / self.module)
-        extras = job.get("extra_gear", ANY_SIZE)
+        extras = job.get("extra_gear", {"min": 18, "max": 200})
         self.extras = range(extras["min"], min(extras["max"], most) + 1)
         self.sizes_tried = f"{extras['min']} to {extras['max']} teeth"
 
@@ -164,11 +164,10 @@ class Reference:
         return lines + [self.row(*setup) for setup in gained]
 
 
-def checked_chart(job):
+def checked_chart(job, timeout=None):
     """Runs $PROGRAM on the job, and returns the lines that it prints, once they agree with the reference's."""
     source = json.dumps(job)
-    done = subprocess.run([os.environ["PROGRAM"]], input=source, capture_output=True, text=True, check=True)
-    lines = done.stdout.splitlines()
+    lines = subprocess.check_output([os.environ["PROGRAM"]], input=source, text=True, timeout=timeout).splitlines()
     printed = [" ".join(line.split()) for line in lines[:-3] if line and not line.startswith("Thread ")]
     for got, expected in zip(printed, Reference(source).chart(), strict=True):
         assert got == expected, f"printed:  {got}\nexpected: {expected}\njob: {source}"

@@ -7,7 +7,7 @@ from collections import Counter
 from pathlib import Path
 
 from random_jobs import PITCHES, random_job
-from reference import DISTANCES, checked_chart
+from reference import ANY_SIZE, DISTANCES, checked_chart
 
 
 def outcomes(chart):
@@ -31,6 +31,7 @@ spacing = {name: {"min": 60, "max": 200} for name in DISTANCES}
 checked_chart({
     "machine": example["machine"] | {"lead": "4 tpi", "spacing_mm": spacing},
     "gears": list(range(20, 121)),
+    "extra_gear": ANY_SIZE,
     "threads": [{"name": "t", "pitch": pitch, "length_mm": 100} for pitch in PITCHES],
 })
 
