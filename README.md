@@ -32,7 +32,7 @@ Lengths are in mm. Error is over the whole length, and + means too long.
 
 The last three columns are the distances to set between the shafts' centers. With no file, the job is read from standard input. The exit code is 0 if the chart was printed, even with missing threads, 2 for a bad job or command line or a missing `main.foreign`, 3 if the chart couldn't be written, 1 if Python's answer failed its check, and 101 if Python crashed. A closed pipe, as with `| head`, ends it quietly with 141.
 
-A set of 101 gears with 100 threads takes 2 to 7 seconds. If tolerances are loose and almost nothing fits, each missing thread can add a second or so. Every size of extra gear that the spacing allows is tried, so if the limits are very wide, give `extra_gear` too. Without it, that set takes over 10 seconds at limits of 10 m, and over a minute and 2 GB at 100 m.
+A set of 101 gears with 100 threads takes 2 to 7 seconds. If tolerances are loose and almost nothing fits, each missing thread can add a second or so. Every size in the extra gear's range is tried, so a very wide range is slow if the spacing limits are very wide too. With 1 to 65535 and the example's threads, that set takes over 10 seconds at limits of 10 m, and over a minute and about 2 GB at 100 m. With the default range, each takes under a second.
 
 ## The job
 A job is a JSON file like [examples/lathe.json](examples/lathe.json). Lengths are in millimeters, with up to six places. A pitch is a decimal or a fraction with a unit, such as `"1.25 mm"`, `"1/3 mm"`, `"3/16 in"` or `"11.5 tpi"`.
@@ -46,7 +46,9 @@ A job is a JSON file like [examples/lathe.json](examples/lathe.json). Lengths ar
 | `machine.spacing_mm` | The `min` and `max` distance between centers, for `drive_to_screw`, `drive_to_stud` and `stud_to_screw`. For shafts that can't move, see below. |
 | `gears` | Each gear's number of teeth, listed once for each copy. |
 | `threads` | Each has a `name`, a `pitch`, the workpiece's `length_mm`, and optionally `tolerance_mm`, the most error over that length. Without one, it has to be exact. |
-| `extra_gear` | Optional. The `min` and `max` teeth of a gear that may be recommended. By default, it's any size that fits. |
+| `extra_gear` | Optional. The `min` and `max` teeth of a gear that may be recommended, from 1 to 65535. By default it's 18 to 200, since smaller gears have undercut teeth. |
+
+Whatever the range, a new size is recommended only if it's wider across the roots of its teeth than `shaft_diameter_mm`. That width is the module × (teeth − 2.5), and equal isn't enough. The strength of the rim and room for a keyway aren't checked. Gears that you own are taken as they are, so they're used whatever their roots, and another copy of one may be recommended if it's in the range.
 
 Gears mesh at exactly the module times half their teeth, with no allowance for play. So for shafts that can't move, give the distance less and plus the play that you allow. Equal limits only suit a module that's exact in six places. A diametral pitch of 18 is a module of 1.411111, at which 48 and 96 teeth mesh at 101.599992 mm, so shafts 4 inches apart need limits such as 101.599 and 101.601.
 
@@ -65,17 +67,17 @@ Two gears, A and D, mesh directly and cut lead × A/D. With four, A drives B and
 
 **Missing threads.** Python is given every pair of gears that a train which fits could use, along with limits that say exactly which two of those make four gears that fit. A thread is missing just when Python proposes no train for it. That Python finds a train if there is one is only tested.
 
-**The recommendation.** It's worked out for just the threads that have no setup. The gear is in the allowed range, gives at least one of them a setup, and no other gear that Python proposed gives more. There's none only if no proposed gear gives any. Python's proposals are refused only if a gear is outside the range, or its setups fail the check. That Python proposes every useful gear is only tested.
+**The recommendation.** It's worked out for just the threads that have no setup. The gear is in the allowed range, and if it's a new size, it's wider across its roots than the shafts. It gives at least one of those threads a setup, and no other gear that Python proposed gives more. There's none only if no proposed gear gives any. Python's proposals are checked on every run, and are refused only if a gear is outside the range, is a new size that's too small for the shafts, or has a setup that fails the check. That Python proposes every useful gear that may be recommended, and none that may not, is only tested.
 
 **The chart's rows.** Each row shows its own thread and that thread's setup, with each value in its column. Lengths and distances are shown exactly, the pitch that's cut is rounded to the nearest millionth, and the error has its sign and is rounded away from zero.
 
 The proofs take the geometry in [NOTES.md](NOTES.md) as given, and can't show that it's your machine's.
 
 ## What's only tested
-- That a thread gets its most accurate setup, that a missing thread has none, and that no other extra gear would give more. These are compared in two ways, both with metric and inch leads, pitches in all three units, and the extra gear's range both given and left out:
-  - With trying every arrangement, on generated jobs. Those have up to nine gears for the setups, and up to six for the extra gear.
-  - With a second implementation, [test/reference.py](test/reference.py), which works out the whole chart. That's on 60 seeded jobs of up to 30 gears, 60 of up to 10 with loose tolerances, and two jobs of 101.
-- That the search ends in good time with 101 gears on a cramped machine.
-- Reading the rest of the job from JSON: its gears, lengths, limits and tolerances, and which pitch goes where.
+- That a thread gets its most accurate setup, that a missing thread has none, and that no other gear that may be recommended would give more. These are compared in two ways, both with metric and inch leads, pitches in all three units, and the extra gear's range both given and left out:
+  - With trying every arrangement, on generated jobs. Those have up to nine gears for the setups, and up to six for the extra gear. In some, the shafts are about as wide as a useful gear's roots.
+  - With a second implementation, [test/reference.py](test/reference.py), which works out the whole chart. That's on 60 seeded jobs of up to 30 gears, each with a range and without, 60 of up to 10 with loose tolerances, and four jobs of 101.
+- That the search ends in good time with 101 gears on a cramped machine, and with the default range at limits of 10 m and 100 m.
+- Reading the rest of the job from JSON: its gears, lengths, limits and tolerances, the default range, and which pitch goes where.
 - Turning the rows into the printed page: the table's titles and layout, and the sentences around it, including the one that names the extra gear.
 - The exit codes.
