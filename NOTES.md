@@ -11,19 +11,25 @@ None.
 5. A thread is called missing only if my gears can't cut it, and otherwise gets their most accurate setup.
 6. If I buy the one recommended gear, I can cut every thread that it promises. Of the gears that may be recommended, none would give me more threads.
 7. I'm never told to buy a new size of gear whose roots are no wider than my shafts.
+8. If I set up the machine as a row says, I never cut a thread of the other hand than the row shows, even under the recommendation.
+
+Each of these holds for two, three and four gears.
 
 ## Other rules
-- Two gears mesh directly, with no idler. On a machine whose drive shaft and lead screw can't move, few pairs do.
-- The machine has a reverser. Two gears turn the screw the other way from four, and the chart reminds the operator to set it.
+- Two gears mesh directly. On a machine whose drive shaft and lead screw can't move, few pairs do. An idler goes between them only if the job says `"idler": true`.
+- Two gears turn the screw the other way from three or four. A machine with no `direction` is taken to have a reverser, and the chart shows no hands and reminds the operator to set it.
+- With `direction` and a reverser, hand doesn't affect the choice of gears, and each row says how to set the reverser. With no reverser, only the setups that cut a thread's hand count, for the extra gear too.
+- A thread that gives `hand`, even `right`, is refused unless the machine has a `direction`.
+- A field that's `null` is refused, and isn't taken as left out.
 - Each thread has its own tolerance, and a thread without one has to be exact.
-- All three shafts pass through both planes of gears, and each gear has to clear the two shafts that it isn't on. With four gears, A and D are in different planes, so they may overlap. Guards and covers aren't modeled.
+- All three shafts pass through both planes of gears, and each gear has to clear the two shafts that it isn't on. With four gears, A and D are in different planes, so they may overlap. With three they're in one, so their tips have to be the clearance apart. Guards and covers aren't modeled.
 - A mesh has no play of its own, so any play is included in the spacing limits.
-- Of two setups that are as accurate, the one with fewer gears wins, then the one with fewer teeth in all, and then the one with the smaller A, B or C.
+- Of two setups that are as accurate, the one with fewer gears wins, then the one with fewer teeth in all, and then the one with the smaller A, B or C. An idler counts as a gear, and as B.
 - Of two extra gears that give as many threads, the one that cuts more of them exactly wins, and then the smaller.
-- A gear may be recommended if it's in the range, which is 18 to 200 teeth unless the job gives one, and is either another copy of one that's owned or wider across its roots than the shafts.
+- A gear may be recommended if it's in the range, which is 18 to 200 teeth unless the job gives one, and is either another copy of one that's owned or wider across its roots than the shafts. It may serve in any place, including the idler's.
 - A gear that would only improve a thread that's already possible isn't recommended.
 - If no such gear helps, the chart names the whole range, as the job gave it or by default, even where some of its sizes can't be mounted.
-- With four gears, the drive shaft and the lead screw are set as far apart as their limits and the gears allow.
+- With three or four gears, the drive shaft and the lead screw are set as far apart as their limits and the gears allow.
 - A value that's exactly at a spacing limit, the clearance or the tolerance is accepted.
 - An error is printed to six places and rounded away from zero, so only an exact thread shows 0.
 - A gear has 1 to 65,535 teeth, and a pitch about 18 digits at most. Longer numbers, and fields that aren't known, are refused and never rounded or skipped.
