@@ -1,24 +1,33 @@
-"""Matches gear ratios to threads, in exact fractions. This is the Python side of matcher.stet."""
+"""Matches gear ratios to threads, in exact fractions. This is the Python side of matcher.stet.
+
+Until it's chosen, a train is a tuple of its gears, in order from the drive shaft to the lead screw.
+"""
 from bisect import bisect_left, bisect_right
 from collections import Counter, defaultdict
 from fractions import Fraction
 from itertools import chain
-from math import prod
 
-from stet import Meshes, Train
-
-
-def ratio_of(pairs):
-    return Fraction(prod(pair.driver for pair in pairs), prod(pair.driven for pair in pairs))
+from stet import Meshes, Pair, Train
 
 
-def gears_of(pairs):
-    return [teeth for pair in pairs for teeth in pair]
+def ratio_of(gears):
+    match gears:
+        case a, d:
+            return Fraction(a, d)
+        case a, b, c, d:
+            return Fraction(a * c, b * d)
 
 
-def lacking(pairs, stock):
-    """Lists each copy of a gear that the pairs need and the stock doesn't have."""
-    gears = gears_of(pairs)
+def train_of(gears):
+    match gears:
+        case a, d:
+            return Train.two(Pair(a, d))
+        case a, b, c, d:
+            return Train.four(Pair(a, b), Pair(c, d))
+
+
+def lacking(gears, stock):
+    """Lists each copy of a gear that the train needs and the stock doesn't have."""
     return [teeth for teeth in set(gears) for _ in range(gears.count(teeth) - stock[teeth])]
 
 
@@ -63,16 +72,14 @@ class Choice:
         self.window = window
         self.train = self.rank = self.error = None
 
-    def offer(self, pairs):
-        """Returns whether the pairs became the best train."""
-        gears = gears_of(pairs)
-        error = abs(ratio_of(pairs) - self.window.ratio)
+    def offer(self, gears):
+        """Returns whether the gears became the best train."""
+        error = abs(ratio_of(gears) - self.window.ratio)
         rank = (error, len(gears), sum(gears), gears)
         if error > self.window.max_error or (self.rank is not None and rank >= self.rank):
             return False
 
-        self.train = Train.two(*pairs) if len(pairs) == 1 else Train.four(*pairs)
-        self.rank, self.error = rank, error
+        self.train, self.rank, self.error = train_of(gears), rank, error
         return True
 
 
@@ -84,7 +91,7 @@ class Places:
 
 
 def twos(window, direct):
-    return ((pair,) for pair in direct.completing(window))
+    return map(tuple, direct.completing(window))
 
 
 def fours_from_first(window, halves, seconds):
@@ -92,14 +99,14 @@ def fours_from_first(window, halves, seconds):
     for first, max_on_stud, min_teeth in halves:
         for second in seconds.completing(window, *first):
             if second.driver <= max_on_stud and second.driver + second.driven >= min_teeth:
-                yield first, second
+                yield first + second
 
 
 def fours_from_second(window, halves, firsts):
     for second, max_on_stud, min_teeth in halves:
         for first in firsts.completing(window, *second):
             if first.driven <= max_on_stud and first.driver + first.driven >= min_teeth:
-                yield first, second
+                yield first + second
 
 
 def owned_trains(window, search, owned):
@@ -119,8 +126,8 @@ def best_trains(search):
     def best_train(thread):
         window = Window(thread, search.lead)
         choice = Choice(window)
-        for pairs in owned_trains(window, search, owned):
-            if not lacking(pairs, stock) and choice.offer(pairs):
+        for gears in owned_trains(window, search, owned):
+            if not lacking(gears, stock) and choice.offer(gears):
                 window.allow(choice.error)
         return choice.train
 
@@ -153,10 +160,10 @@ def best_trains_by_extra(search, extras):
             unmatched = Places(without(extras.meshes, found.keys() - stock.keys())) if found else new
 
             # The extra gear is either another copy of a size that's owned, or a new size.
-            for pairs in chain(owned_trains(window, search, owned), trains_with_new_size(window, search, unmatched)):
-                match lacking(pairs, stock):
+            for gears in chain(owned_trains(window, search, owned), trains_with_new_size(window, search, unmatched)):
+                match lacking(gears, stock):
                     case [extra] if extras.sizes.min <= extra <= extras.sizes.max:
-                        if choices[extra].offer(pairs):
+                        if choices[extra].offer(gears):
                             found[extra] = choices[extra].train
         return found
 
