@@ -59,6 +59,10 @@ spec fn shows_gears(cells: [Text], train: Train) -> Bool {
       and under(cells, :b) == "-"
       and under(cells, :c) == "-"
       and under(cells, :d) == decimal(pair.driven)
+    :three(ends, idler) => under(cells, :a) == decimal(ends.driver)
+      and under(cells, :b) == decimal(idler)
+      and under(cells, :c) == "-"
+      and under(cells, :d) == decimal(ends.driven)
     :four(first, second) => under(cells, :a) == decimal(first.driver)
       and under(cells, :b) == decimal(first.driven)
       and under(cells, :c) == decimal(second.driver)
@@ -153,6 +157,7 @@ fn row(thread: Thread, found: Setup?) -> List<Text> {
 fn gear_cells(train: Train) -> List<Text> {
   match train {
     :two(pair) => ["{pair.driver}", "-", "-", "{pair.driven}"]
+    :three(ends, idler) => ["{ends.driver}", "{idler}", "-", "{ends.driven}"]
     :four(first, second) => [
       "{first.driver}",
       "{first.driven}",

@@ -5,18 +5,19 @@ pub const max_teeth = 65_535
 
 pub type Teeth = Int where 1 <= it <= max_teeth
 
-// Two gears in mesh.
+// A gear, and the one that it drives.
 pub data Pair { driver: Teeth, driven: Teeth }
 
 // A train of two runs from the drive shaft to the lead screw. In a train of four, the first pair
 // runs from the drive shaft to a stud, and the second from the stud to the lead screw. The two
-// gears on the stud turn together.
-pub type Train = two(Pair) | four(first: Pair, second: Pair)
+// gears on the stud turn together. In a train of three, an idler on the stud meshes with both ends.
+pub type Train = two(Pair) | three(ends: Pair, idler: Teeth) | four(first: Pair, second: Pair)
 
 // Lists the gears in order, from the drive shaft to the lead screw.
 pub fn Train.gears(self) -> List<Teeth> {
   match self {
     :two(pair) => [pair.driver, pair.driven]
+    :three(ends, idler) => [ends.driver, idler, ends.driven]
     :four(first, second) => [first.driver, first.driven, second.driver, second.driven]
   }
 }
@@ -28,6 +29,7 @@ spec fn copies_in(pair: Pair, teeth: Teeth) -> Int {
 pub spec fn copies_used(train: Train, teeth: Teeth) -> Int {
   match train {
     :two(pair) => copies_in(pair, teeth)
+    :three(ends, idler) => copies_in(ends, teeth) + (if idler == teeth { 1 } else { 0 })
     :four(first, second) => copies_in(first, teeth) + copies_in(second, teeth)
   }
 }

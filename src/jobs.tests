@@ -34,6 +34,14 @@ test "a mistake is refused with its place" {
   expect refusal("0.02", "0.0000001").starts_with(`"threads[1].tolerance_mm": `)
 }
 
+// Adds fields to the machine.
+fn machine_refusal(fields: Str) -> Text { refusal(`"lead"`, fields + `, "lead"`) }
+
+test "idler is true or false" {
+  expect machine_refusal(`"idler": ` + each("true", "false")) == "accepted"
+  expect machine_refusal(`"idler": ` + each("1", `"true"`, "null")).starts_with(`"machine.idler": `)
+}
+
 test "a damaged job is read or refused, with no panic" (position: u16, new_byte: u8?) {
   var source = copy job_json.bytes
   index = Int(position) % source.size

@@ -18,8 +18,9 @@ pub data Machine {
   lead: Pitch,  // how far the cutter advances in one turn of the work, with gears of 1 to 1
   module_mm: Length,
   shaft_diameter_mm: Length,
-  clearance_mm: Length,  // the least gap between a gear and a shaft that it isn't on
+  clearance_mm: Length,  // the least gap between a gear and anything that it mustn't touch
   spacing_mm: Spacing,
+  idler: Bool = false,  // whether a train may have three gears
 }
 
 // A distance in halves of a Length's smallest unit, which makes every radius a whole number.
@@ -36,14 +37,27 @@ pub spec fn allows(limits: Limits, distance: Int) -> Bool {
 
 spec fn rolling_radius(machine: Machine, teeth: Teeth) -> Int { machine.module_mm.units * teeth }
 
+// The two meshes in a train of three.
+spec fn into_idler(ends: Pair, idler: Teeth) -> Pair { Pair { driver: ends.driver, driven: idler } }
+
+spec fn from_idler(ends: Pair, idler: Teeth) -> Pair { Pair { driver: idler, driven: ends.driven } }
+
 spec fn meshed(machine: Machine, pair: Pair) -> Int {
   rolling_radius(machine, pair.driver) + rolling_radius(machine, pair.driven)
 }
 
+spec fn tip_radius(machine: Machine, teeth: Teeth) -> Int {
+  rolling_radius(machine, teeth) + 2 * machine.module_mm.units
+}
+
 // The gap between the tips of a gear's teeth and the surface of a shaft at that distance.
 spec fn gap(machine: Machine, teeth: Teeth, distance: Int) -> Int {
-  tip_radius = rolling_radius(machine, teeth) + 2 * machine.module_mm.units
-  distance - tip_radius - machine.shaft_diameter_mm.units
+  distance - tip_radius(machine, teeth) - machine.shaft_diameter_mm.units
+}
+
+// The gap between the tips of two gears in one plane, whose centers are that far apart.
+spec fn gap_between(machine: Machine, pair: Pair, distance: Int) -> Int {
+  distance - tip_radius(machine, pair.driver) - tip_radius(machine, pair.driven)
 }
 
 spec fn clears(machine: Machine, teeth: Teeth, distance: Int) -> Bool {
@@ -55,31 +69,36 @@ pub spec fn has_rim(machine: Machine, teeth: Teeth) -> Bool {
   machine.module_mm.units * (10 * teeth - 25) > 10 * machine.shaft_diameter_mm.units
 }
 
+spec fn fits_with_stud(machine: Machine, first: Pair, second: Pair, span: Int) -> Bool {
+  from_drive = meshed(machine, first)
+  from_screw = meshed(machine, second)
+  allows(machine.spacing_mm.drive_to_stud, from_drive)
+    and allows(machine.spacing_mm.stud_to_screw, from_screw)
+    // The three shafts form a triangle, which may be flat.
+    and span <= from_drive + from_screw
+    and from_drive <= span + from_screw
+    and from_screw <= span + from_drive
+    // Each gear clears the two shafts that it isn't on.
+    and clears(machine, first.driver, from_drive)
+    and clears(machine, first.driver, span)
+    and clears(machine, first.driven, from_drive)
+    and clears(machine, first.driven, from_screw)
+    and clears(machine, second.driver, from_drive)
+    and clears(machine, second.driver, from_screw)
+    and clears(machine, second.driven, from_screw)
+    and clears(machine, second.driven, span)
+}
+
 // Whether the train works with the drive shaft and the lead screw `span` apart.
 pub spec fn fits_at(machine: Machine, train: Train, span: Int) -> Bool {
   allows(machine.spacing_mm.drive_to_screw, span) and match train {
     :two(pair) => span == meshed(machine, pair)
       and clears(machine, pair.driver, span)
       and clears(machine, pair.driven, span)
-    :four(first, second) => {
-      from_drive = meshed(machine, first)
-      from_screw = meshed(machine, second)
-      allows(machine.spacing_mm.drive_to_stud, from_drive)
-        and allows(machine.spacing_mm.stud_to_screw, from_screw)
-        // The three shafts form a triangle, which may be flat.
-        and span <= from_drive + from_screw
-        and from_drive <= span + from_screw
-        and from_screw <= span + from_drive
-        // Each gear clears the two shafts that it isn't on.
-        and clears(machine, first.driver, from_drive)
-        and clears(machine, first.driver, span)
-        and clears(machine, first.driven, from_drive)
-        and clears(machine, first.driven, from_screw)
-        and clears(machine, second.driver, from_drive)
-        and clears(machine, second.driver, from_screw)
-        and clears(machine, second.driven, from_screw)
-        and clears(machine, second.driven, span)
-    }
+    :three(ends, idler) => machine.idler
+      and fits_with_stud(machine, into_idler(ends, idler), from_idler(ends, idler), span)
+      and gap_between(machine, ends, span) >= 2 * machine.clearance_mm.units
+    :four(first, second) => fits_with_stud(machine, first, second, span)
   }
 }
 
@@ -109,15 +128,20 @@ pub proof fn fitting_trains_have_running_pairs(machine: Machine, train: Train, s
 
   claim match train {
     :two(pair) => runs_within(machine, pair, machine.spacing_mm.drive_to_screw)
+    :three(ends, idler) =>
+      runs_first(machine, into_idler(ends, idler)) and runs_second(machine, from_idler(ends, idler))
     :four(first, second) => runs_first(machine, first) and runs_second(machine, second)
   }
 }
 
-// Whether there's a stud just for four gears, and it's where both pairs mesh. These are the two
+// Whether there's a stud just for three or four gears, and it's where they mesh. These are the two
 // distances that `fits_at` judges.
 pub spec fn is_stud_for(machine: Machine, train: Train, stud: Stud?) -> Bool {
   match train {
     :two(_) => stud is none
+    :three(ends, idler) => stud is some(place)
+      and place.from_drive == meshed(machine, into_idler(ends, idler))
+      and place.from_screw == meshed(machine, from_idler(ends, idler))
     :four(first, second) => stud is some(place)
       and place.from_drive == meshed(machine, first)
       and place.from_screw == meshed(machine, second)
@@ -131,11 +155,21 @@ fn Machine.center_distance(self, pair: Pair) -> Distance {
   i128(@module_mm.units) * (pair.driver + pair.driven)
 }
 
+// An idler sits on the stud just as two gears of its size would.
+fn pairs_through(ends: Pair, idler: Teeth) -> (Pair, Pair) {
+  (Pair { ..ends, driven: idler }, Pair { ..ends, driver: idler })
+}
+
 // Returns none for a train of two, which has no stud.
 pub fn Machine.stud_for(self, train: Train) -> Stud? {
   claim is_stud_for(self, train, result)
 
-  :four(first, second) = train else return none
+  (first, second) = match train {
+    :two(_) => return none
+    :three(ends, idler) => pairs_through(ends, idler)
+    :four(first, second) => (first, second)
+  }
+
   Stud { from_drive: @center_distance(first), from_screw: @center_distance(second) }
 }
 
@@ -148,6 +182,11 @@ pub fn Machine.can_mount(self, teeth: Teeth) -> Bool {
 // How near to a gear's center the center of another shaft may be.
 fn Machine.room_for(self, teeth: Teeth) -> Distance {
   i128(@module_mm.units) * (teeth + 2) + @shaft_diameter_mm.units + to_distance(@clearance_mm)
+}
+
+// How near to each other the centers of two gears in one plane may be, if they aren't to mesh.
+fn Machine.room_for_both(self, pair: Pair) -> Distance {
+  i128(@module_mm.units) * (pair.driver + pair.driven + 4) + to_distance(@clearance_mm)
 }
 
 // Whether the pair can run on two shafts with these limits, whatever is on the third.
@@ -235,10 +274,14 @@ pub fn Machine.span_for(self, train: Train) -> Distance? {
     every span: Distance { not fits_at(self, train, span) }
   }
 
-  // The harm: nothing that's accepted has a gear that touches a shaft.
+  // The harm: nothing that's accepted has a gear that touches a shaft, or ends that jam.
   claim if result is some(span) {
     match train {
       :two(pair) => gap(self, max(pair.driver, pair.driven), span) > 0
+      :three(ends, idler) => gap(self, max(ends.driver, ends.driven), span) > 0
+        and gap(self, idler, meshed(self, into_idler(ends, idler))) > 0
+        and gap(self, idler, meshed(self, from_idler(ends, idler))) > 0
+        and gap_between(self, ends, span) > 0
       :four(first, second) => gap(self, max(first.driver, second.driven), span) > 0
         and gap(self, second.driver, meshed(self, first)) > 0
         and gap(self, first.driven, meshed(self, second)) > 0
@@ -251,8 +294,17 @@ pub fn Machine.span_for(self, train: Train) -> Distance? {
     } else {
       none
     }
+    :three(ends, idler) => @span_for_three(ends, idler)
     :four(first, second) => @span_for_four(first, second)
   }
+}
+
+fn Machine.span_for_three(self, ends: Pair, idler: Teeth) -> Distance? {
+  if not @idler { return none }
+
+  (first, second) = pairs_through(ends, idler)
+  span = try @span_for_four(first, second)
+  if span >= @room_for_both(ends) { span } else { none }
 }
 
 fn Machine.span_for_four(self, first: Pair, second: Pair) -> Distance? {

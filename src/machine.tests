@@ -1,4 +1,4 @@
-import ./samples { four, lathe, two }
+import ./samples { four, idler_lathe, lathe, three, two }
 
 fn fits(train: Train) -> Bool { lathe().span_for(train) is not none }
 
@@ -62,6 +62,41 @@ test "the stud's gears have to clear the drive shaft and the lead screw" {
 test "the end gears have to clear each other's shafts" {
   expect fits(four(124, 40, 50, 50)) and not fits(four(125, 40, 50, 50))
   expect fits(four(50, 50, 40, 124)) and not fits(four(50, 50, 40, 125))
+}
+
+fn fits_three(a: Teeth, idler: Teeth, d: Teeth) -> Bool {
+  idler_lathe().span_for(three(a, idler, d)) is not none
+}
+
+test "three gears fit only a machine that takes an idler" {
+  expect fits_three(30, 30, 30) and not fits(three(30, 30, 30))
+}
+
+test "an idler meshes with each end within that end's limits" {
+  expect fits_three(25, 25, 60) and not fits_three(24, 25, 60)
+  expect fits_three(60, 120, 60) and not fits_three(61, 120, 60)
+  expect fits_three(60, 20, 20) and not fits_three(60, 20, 19)
+  expect fits_three(20, 120, 80) and not fits_three(20, 120, 81)
+}
+
+test "three gears have to reach the lead screw, and clear the shafts that they aren't on" {
+  expect fits_three(25, 25, 25) and not fits_three(25, 25, 24)
+  expect fits_three(16, 50, 50) and not fits_three(15, 50, 50)
+  expect fits_three(50, 16, 50) and not fits_three(50, 15, 50)
+  expect fits_three(50, 50, 16) and not fits_three(50, 50, 15)
+}
+
+test "the ends of three gears have to clear each other, as those of four don't" {
+  expect fits_three(64, 30, 70) and not fits_three(65, 30, 70)
+  expect Machine { ..idler_lathe(), clearance_mm: 1.000001 }.span_for(three(64, 30, 70)) is none
+  expect fits(four(65, 30, 30, 70))
+}
+
+test "the shafts are set as far apart as three gears and the limits allow" {
+  expect idler_lathe().span_for(three(30, 25, 40)) == 60 * distance_per_millimeter
+  expect idler_lathe().span_for(three(30, 45, 40)) == 70 * distance_per_millimeter
+  expect idler_lathe().stud_for(three(30, 45, 40))
+    == Stud { from_drive: 75_000_000, from_screw: 85_000_000 }  // 37.5 mm and 42.5 mm
 }
 
 test "a half limits the other gear on the stud, and the other pair's teeth" {

@@ -9,6 +9,10 @@ pub const any_size = TeethRange { min: 1, max: gears.max_teeth }
 
 pub fn two(driver: Teeth, driven: Teeth) -> Train { :two(Pair { driver, driven }) }
 
+pub fn three(a: Teeth, idler: Teeth, d: Teeth) -> Train {
+  :three(Pair { driver: a, driven: d }, idler)
+}
+
 pub fn four(a: Teeth, b: Teeth, c: Teeth, d: Teeth) -> Train {
   :four(Pair { driver: a, driven: b }, Pair { driver: c, driven: d })
 }
@@ -29,6 +33,8 @@ pub fn lathe() -> Machine {
     },
   }
 }
+
+pub fn idler_lathe() -> Machine { Machine { ..lathe(), idler: true } }
 
 pub fn thread(text: Str, length_mm: Length = 100, tolerance_mm: Tolerance = 0) -> Thread {
   Thread { name: text, pitch: pitch_of(text), length_mm, tolerance_mm }

@@ -26,14 +26,14 @@ pub data Cut {
 
 spec fn drivers(train: Train) -> Int {
   match train {
-    :two(pair) => pair.driver
+    :two(pair) | :three(pair, _) => pair.driver
     :four(first, second) => first.driver * second.driver
   }
 }
 
 spec fn driven(train: Train) -> Int {
   match train {
-    :two(pair) => pair.driven
+    :two(pair) | :three(pair, _) => pair.driven
     :four(first, second) => first.driven * second.driven
   }
 }
@@ -113,7 +113,7 @@ pub fn Thread.cut_with(self, lead: Pitch, train: Train) -> Cut? {
 // How many turns the lead screw makes, for how many of the drive shaft.
 fn ratio(train: Train) -> (Int, Int) {
   match train {
-    :two(pair) => (pair.driver, pair.driven)
+    :two(pair) | :three(pair, _) => (pair.driver, pair.driven)
     :four(first, second) => (first.driver * second.driver, first.driven * second.driven)
   }
 }

@@ -1,4 +1,4 @@
-import ./samples { four, pitch_of, thread, two }
+import ./samples { four, pitch_of, thread, three, two }
 
 fn accuracy(wanted: Thread, train: Train) -> Accuracy? {
   wanted.cut_with(pitch_of("3 mm"), train)?.accuracy
@@ -12,6 +12,10 @@ test "equal ratios are exact, however they're written" {
   expect accuracy(thread("1.5 mm"), two(40, 80)) == :exact
   expect accuracy(thread("1/3 mm"), four(20, 60, 30, 90)) == :exact
   expect accuracy(thread(each("20 tpi", "1/20 in", "1.27 mm")), four(127, 100, 20, 60)) == :exact
+}
+
+test "an idler doesn't change the ratio" {
+  expect accuracy(thread("1.5 mm"), three(40, each(20, 127), 80)) == :exact
 }
 
 test "a ratio that no float could tell from the right one isn't exact" {
