@@ -3,7 +3,7 @@ import big
 import unicode
 import ./advice { Advice }
 import ./gears { Train }
-import ./machine { Distance, Stud }
+import ./machine { Distance, Machine, Stud }
 import ./numerals { number_in, spells }
 import ./plans { Plan }
 import ./setups { Setup }
@@ -24,12 +24,6 @@ table Column     | title: Str    | align: unicode.Align {
   stud_to_screw  | "Stud-screw"  | :right
   drive_to_screw | "Drive-screw" | :right
 }
-
-const legend = """
-  A is on the drive shaft, B and C are on the stud, and D is on the lead screw.
-  Two gears turn the screw the other way from four, so set the reverser to suit.
-  Lengths are in mm. Error is over the whole length, and + means too long.
-  """
 
 // Whether the word has six places, and stands for the fraction's size, rounded in that way.
 spec fn rounds(word: [u8], value: Fraction, rounding: Round) -> Bool {
@@ -96,7 +90,20 @@ spec fn shows(cells: [Text], thread: Thread, found: Setup?) -> Bool {
 
 pub fn render(plan: Plan, recommended: Advice?) -> Text {
   heading = "Setup chart for a lead of {plan.job.machine.lead}\n"
-  [heading, tabulate(rows(plan)), advice_text(plan, recommended), "{legend}\n"].join("\n")
+  [heading, tabulate(rows(plan)), advice_text(plan, recommended), legend(plan.job.machine)].join(
+    "\n"
+  )
+}
+
+fn legend(lathe: Machine) -> Text {
+  var text = "A is on the drive shaft, B and C are on the stud, and D is on the lead screw.\n"
+  if lathe.idler {
+    text.add("B without C is an idler, which meshes with both A and D.\n")
+  }
+
+  others = if lathe.idler { "three or four" } else { "four" }
+  text.add("Two gears turn the screw the other way from {others}, so set the reverser to suit.\n")
+  text + "Lengths are in mm. Error is over the whole length, and + means too long.\n"
 }
 
 fn advice_text(plan: Plan, recommended: Advice?) -> Text {

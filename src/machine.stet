@@ -256,7 +256,7 @@ fn Machine.half(self, pair: Pair, on_stud: Teeth) -> Half {
 
   // The other pair has to keep its far shaft clear of this gear, and to cover the rest of the span.
   other_distance = max(@room_for(on_stud), to_distance(@spacing_mm.drive_to_screw.min) - distance)
-  min_teeth = (other_distance - 1).floor_div(@module_mm.units) + 1
+  min_teeth = @teeth_to_reach(other_distance)
 
   // A limit that no pair can meet is brought into an Int's range, where still none can.
   Half {
@@ -265,6 +265,46 @@ fn Machine.half(self, pair: Pair, on_stud: Teeth) -> Half {
     min_teeth: Int(min(min_teeth, 2 * gears.max_teeth + 1)),
   }
 }
+
+// The fewest and the most teeth that an idler may have between two given ends.
+pub data Idlers { min: Teeth, max: Teeth }
+
+// Returns none if no idler makes a train that fits.
+pub fn Machine.idlers_for(self, ends: Pair) -> Idlers? {
+  claim every idler: Teeth {
+    (@span_for(:three(ends, idler)) is not none)
+      == (result is some(idlers) and idlers.min <= idler <= idlers.max)
+  }
+
+  if not @idler { return none }
+
+  // The idler has to keep each end off the stud, to mesh with both, and to cover the span.
+  Spacing { drive_to_screw, drive_to_stud, stud_to_screw } = @spacing_mm
+  to_clear = @teeth_to_reach(@room_for(ends.driver)) - ends.driver
+  to_mesh = max(
+    @teeth_to_reach(to_distance(drive_to_stud.min)) - ends.driver,
+    @teeth_to_reach(to_distance(stud_to_screw.min)) - ends.driven,
+  )
+
+  uncovered = @teeth_to_reach(to_distance(drive_to_screw.min)) - ends.driver - ends.driven
+  fewest = try Teeth.of(max(max(to_clear, to_mesh), (uncovered + 1).floor_div(2)))
+
+  // A larger idler cures nothing else, so if this one doesn't fit, none does.
+  if @span_for_three(ends, fewest) is none { return none }
+
+  most = min(
+    @teeth_within(to_distance(drive_to_stud.max)) - ends.driver,
+    @teeth_within(to_distance(stud_to_screw.max)) - ends.driven,
+  )
+
+  Idlers { min: fewest, max: Teeth(min(most, gears.max_teeth)) }
+}
+
+// The fewest teeth that a pair may have in all, to mesh at that distance or more.
+fn Machine.teeth_to_reach(self, distance: Distance) -> i128 { @teeth_within(distance - 1) + 1 }
+
+// The most teeth that a pair may have in all, to mesh at that distance or less.
+fn Machine.teeth_within(self, distance: Distance) -> i128 { distance.floor_div(@module_mm.units) }
 
 // Returns how far apart to set the drive shaft and the lead screw, or none if the train doesn't
 // fit.

@@ -179,3 +179,91 @@ test "a wrong answer from Python exits with 1, and prints no chart" {
   Matcher.best_trains.answer_next([two(20, 40), none])
   expect run_on(job_json) == 1 and Stdout.out == ""
 }
+
+// Adds fields to the job's machine.
+fn with_fields(source: [u8], fields: Str) -> List<u8> {
+  source.replace(`"lead"`, fields + `, "lead"`)
+}
+
+test "with an idler, three gears take the place of four" {
+  expect run_on(with_fields(example, `"idler": true`)) == 0
+  expect Stdout.out == """
+    Setup chart for a lead of 3 mm
+
+    Thread      Pitch    Length  Match         A   B   C   D      Cuts      Error  Drive-stud  Stud-screw  Drive-screw
+    M6          1 mm         30  exact        20  40   -  60  1.000000          0          45          75          110
+    M10         1.5 mm       60  exact        40   -   -  80  1.500000          0           -           -           90
+    M12         1.75 mm      80  exact        35  25   -  60  1.750000          0          45       63.75       108.75
+    1/2 UNC     13 tpi       25  approximate  65  40  20  50  1.950000  -0.049213       78.75        52.5          110
+    Vise screw  8 tpi       300  missing
+    Feed screw  0.1 in      400  missing
+    Micrometer  40 tpi       25  missing
+
+    3 threads are missing. Add one new 127-tooth gear to make 2 possible:
+
+    Thread      Pitch   Length  Match    A   B   C   D      Cuts  Error  Drive-stud  Stud-screw  Drive-screw
+    Vise screw  8 tpi      300  exact  127  40  20  60  3.175000      0      125.25          60          110
+    Feed screw  0.1 in     400  exact  127  50  20  60  2.540000      0      132.75          60          110
+
+    A is on the drive shaft, B and C are on the stud, and D is on the lead screw.
+    B without C is an idler, which meshes with both A and D.
+    Two gears turn the screw the other way from three or four, so set the reverser to suit.
+    Lengths are in mm. Error is over the whole length, and + means too long.
+
+    """
+}
+
+// The tips of the 80 and the 70 are 1 mm apart.
+const fixed_shafts_job = `
+  {
+    "machine": {
+      "lead": "16 tpi", "module_mm": 1, "shaft_diameter_mm": 12, "clearance_mm": 1, "idler": true,
+      "spacing_mm": {
+        "drive_to_screw": { "min": 78, "max": 78 },
+        "drive_to_stud": { "min": 30, "max": 75 },
+        "stud_to_screw": { "min": 30, "max": 75 }
+      }
+    },
+    "gears": [20, 70, 80],
+    "threads": [{ "name": "7/16 UNC", "pitch": "14 tpi", "length_mm": 25 }]
+  }
+  `
+
+test "the ends of three gears may be just the clearance apart" {
+  expect run_on(fixed_shafts_job) == 0
+  expect Stdout.out == """
+    Setup chart for a lead of 16 tpi
+
+    Thread    Pitch   Length  Match   A   B  C   D      Cuts  Error  Drive-stud  Stud-screw  Drive-screw
+    7/16 UNC  14 tpi      25  exact  80  20  -  70  1.814286      0          50          45           78
+
+    No thread is missing, so no extra gear is needed.
+
+    A is on the drive shaft, B and C are on the stud, and D is on the lead screw.
+    B without C is an idler, which meshes with both A and D.
+    Two gears turn the screw the other way from three or four, so set the reverser to suit.
+    Lengths are in mm. Error is over the whole length, and + means too long.
+
+    """
+}
+
+test "ends that are any closer take four gears" {
+  expect run_on(fixed_shafts_job.replace(`"clearance_mm": 1`, `"clearance_mm": 1.000001`)) == 0
+  expect Stdout.out == """
+    Setup chart for a lead of 16 tpi
+
+    Thread    Pitch   Length  Match    A  B  C  D  Cuts  Error  Drive-stud  Stud-screw  Drive-screw
+    7/16 UNC  14 tpi      25  missing
+
+    1 thread is missing. Add one more 20-tooth gear to make 1 possible:
+
+    Thread    Pitch   Length  Match   A   B   C   D      Cuts  Error  Drive-stud  Stud-screw  Drive-screw
+    7/16 UNC  14 tpi      25  exact  80  20  20  70  1.814286      0          50          45           78
+
+    A is on the drive shaft, B and C are on the stud, and D is on the lead screw.
+    B without C is an idler, which meshes with both A and D.
+    Two gears turn the screw the other way from three or four, so set the reverser to suit.
+    Lengths are in mm. Error is over the whole length, and + means too long.
+
+    """
+}

@@ -12,7 +12,7 @@ from stet import Meshes, Pair, Train
 
 def ratio_of(gears):
     match gears:
-        case a, d:
+        case (a, d) | (a, _, d):
             return Fraction(a, d)
         case a, b, c, d:
             return Fraction(a * c, b * d)
@@ -22,6 +22,8 @@ def train_of(gears):
     match gears:
         case a, d:
             return Train.two(Pair(a, d))
+        case a, idler, d:
+            return Train.three(Pair(a, d), idler)
         case a, b, c, d:
             return Train.four(Pair(a, b), Pair(c, d))
 
@@ -88,10 +90,27 @@ class Places:
 
     def __init__(self, meshes):
         self.direct, self.first, self.second = map(SortedPairs, (meshes.direct, meshes.first, meshes.second))
+        self.ends, self.idlers = SortedPairs(meshes.ends), meshes.ends
+
+    def fitting(self, ends, sizes):
+        """Returns the positions of the idlers that fit between the ends, in a sorted list of sizes."""
+        idlers = self.idlers[ends]
+        return range(bisect_left(sizes, idlers.min), bisect_right(sizes, idlers.max))
 
 
 def twos(window, direct):
     return map(tuple, direct.completing(window))
+
+
+def threes(window, places, inventory):
+    """Yields the trains of three in the window that are worth trying, of those whose idler is of an owned size.
+
+    The smallest idler that's in stock wins. The ends can use up two sizes at most, so it's among the first three.
+    """
+    sizes = sorted(set(inventory))
+    for ends in places.ends.completing(window):
+        for at in places.fitting(ends, sizes)[:3]:
+            yield ends.driver, sizes[at], ends.driven
 
 
 def fours_from_first(window, halves, seconds):
@@ -110,7 +129,9 @@ def fours_from_second(window, halves, firsts):
 
 
 def owned_trains(window, search, owned):
-    return chain(twos(window, owned.direct), fours_from_first(window, search.first_halves, owned.second))
+    yield from twos(window, owned.direct)
+    yield from threes(window, owned, search.inventory)
+    yield from fours_from_first(window, search.first_halves, owned.second)
 
 
 def trains_with_new_size(window, search, new):
@@ -143,7 +164,8 @@ def widening(first, last):
 
 
 def without(meshes, sizes):
-    return Meshes(*(list(filter(sizes.isdisjoint, pairs)) for pairs in (meshes.direct, meshes.first, meshes.second)))
+    lists = (list(filter(sizes.isdisjoint, pairs)) for pairs in (meshes.direct, meshes.first, meshes.second))
+    return Meshes(*lists, {ends: idlers for ends, idlers in meshes.ends.items() if sizes.isdisjoint(ends)})
 
 
 def best_trains_by_extra(search, extras):

@@ -1,19 +1,25 @@
 // Asks Python's fractions module which trains match a thread. matcher.py answers the port. It knows
-// no geometry, so it's given the pairs that can mesh, and what each asks of a train's other half.
+// no geometry, so it's given the pairs that can mesh, and what each asks of the rest of a train.
 import ./gears { Pair, Teeth, Train }
 import ./jobs { Job, TeethRange }
-import ./machine { Half, Machine, runs_first, runs_second, runs_within }
+import ./machine { Half, Idlers, Machine, runs_first, runs_second, runs_within }
 import ./pitch { Pitch }
 import ./threads { Thread }
 
 // The pairs that can mesh in each place: as a train of two, and as each half of a train of four.
-pub data Meshes { direct: List<Pair> = [], first: List<Pair> = [], second: List<Pair> = [] }
+pub data Meshes {
+  direct: List<Pair> = [],
+  first: List<Pair> = [],
+  second: List<Pair> = [],
+  ends: Map<Pair, Idlers> = Map(),  // of a train of three, with the idlers that fit between them
+}
 
 // Whether the pair is listed in each place where it can mesh.
 spec fn lists(meshes: Meshes, pair: Pair, lathe: Machine) -> Bool {
   (meshes.direct.has(pair) or not runs_within(lathe, pair, lathe.spacing_mm.drive_to_screw))
     and (meshes.first.has(pair) or not runs_first(lathe, pair))
     and (meshes.second.has(pair) or not runs_second(lathe, pair))
+    and if lathe.idlers_for(pair) is some(idlers) { meshes.ends.get(pair) == idlers }
 }
 
 fn Meshes.add(edit self, pair: Pair, lathe: Machine) {
@@ -25,6 +31,7 @@ fn Meshes.add(edit self, pair: Pair, lathe: Machine) {
   if lathe.can_mesh(pair, lathe.spacing_mm.drive_to_screw) { @direct.push(pair) }
   if lathe.can_be_first(pair) { @first.push(pair) }
   if lathe.can_be_second(pair) { @second.push(pair) }
+  if lathe.idlers_for(pair) is some(idlers) { @ends[pair] = idlers }
 }
 
 pub data Search {

@@ -11,13 +11,14 @@ import ./threads { Thread }
 pub data Candidate { gears: List<Teeth>, error_top: Int, error_bottom: Int }
 
 // Takes each gear from a different place in the inventory, so that no copy is used twice.
-fn arrangements(inventory: [Teeth]) -> List<List<Teeth>> {
+fn arrangements(inventory: [Teeth], with_idler: Bool) -> List<List<Teeth>> {
   var found = List<List<Teeth>>()
   for i, a in inventory {
     for j, b in inventory {
       if j == i { continue }
       found.push([a, b])
       for k, c in inventory {
+        if with_idler and k != i and k != j { found.push([a, b, c]) }
         for l, d in inventory {
           if k != i and k != j and l != i and l != j and l != k { found.push([a, b, c, d]) }
         }
@@ -46,6 +47,12 @@ fn is_clear(lathe: Machine, train: [Teeth], shafts: [Int], apart: [List<F64>]) -
   true
 }
 
+fn ends_jam(lathe: Machine, train: [Teeth], span: F64) -> Bool {
+  [a, _, d] = train else return false
+  outside_diameters = F64(lathe.module_mm) * F64((a + 2) + (d + 2))
+  span - outside_diameters / 2 < F64(lathe.clearance_mm)
+}
+
 fn fits(lathe: Machine, train: [Teeth]) -> Bool {
   spacing = lathe.spacing_mm
   first = F64(lathe.module_mm) * F64(train[0] + train[1]) / 2
@@ -54,15 +61,19 @@ fn fits(lathe: Machine, train: [Teeth]) -> Bool {
       and is_clear(lathe, train, [0, 1], [[0.0, first], [first, 0.0]])
   }
 
-  second = F64(lathe.module_mm) * F64(train[2] + train[3]) / 2
+  second = F64(lathe.module_mm) * F64(train.last_items(2).sum()) / 2
   if not is_within(spacing.drive_to_stud, first) { return false }
   if not is_within(spacing.stud_to_screw, second) { return false }
 
+  shafts: List<Int> = if train.size == 3 { [0, 1, 2] } else { [0, 1, 1, 2] }
   var span = F64(spacing.drive_to_screw.min)
   while span <= F64(spacing.drive_to_screw.max) {
     apart: List<List<F64>> = [[0.0, first, span], [first, 0.0, second], [span, second, 0.0]]
     is_triangle = (first - second).abs() <= span <= first + second
-    if is_triangle and is_clear(lathe, train, [0, 1, 1, 2], apart) { return true }
+    if is_triangle and is_clear(lathe, train, shafts, apart) and not ends_jam(lathe, train, span) {
+      return true
+    }
+
     span += 0.25
   }
 
@@ -80,9 +91,12 @@ pub fn best(lathe: Machine, inventory: [Teeth], thread: Thread) -> Candidate? {
   bottom = lathe.lead.denominator * thread.pitch.numerator
   common = top.gcd(bottom)
   var winner: Candidate? = none
-  for train in arrangements(inventory) {
+  for train in arrangements(inventory, lathe.idler) {
     var cut = top / common, wanted = bottom / common
-    for index, teeth in train {
+
+    // An idler is driven, and then drives.
+    in_mesh = if train is [a, idler, d] { [a, idler, idler, d] } else { train }
+    for index, teeth in in_mesh {
       if index % 2 == 0 { cut *= teeth } else { wanted *= teeth }
     }
 

@@ -1,7 +1,7 @@
 import ./gears { Teeth }
 import ./matcher { Matcher }
 import ./model { SmallJob, VariedJob }
-import ./samples { four, lathe, thread, two }
+import ./samples { four, lathe, thread, three, two, with_idler }
 
 fn job_for(wanted: Thread, inventory: [Teeth]) -> Job {
   Job { machine: lathe(), gears: inventory, threads: [wanted] }
@@ -36,6 +36,33 @@ test "an error that equals the tolerance is found" {
   expect best(thread(each("2.5 mm", "3.75 mm"), 10, 1.999999), [50, 50]) is none
 }
 
+fn best_with_idler(wanted: Thread, inventory: [Teeth]) -> Train? {
+  Plan(with_idler(job_for(wanted, inventory))).setups[0]?.train
+}
+
+test "three gears lose to two and beat four, if they're as accurate" {
+  expect best_with_idler(thread("1.5 mm"), [20, 30, 30, 40, 80]) == two(40, 80)
+  expect best_with_idler(thread("1.5 mm"), [20, 30, 30, 40]) == three(20, 30, 40)
+  expect best_with_idler(thread("1.55 mm", 10, 1), [20, 30, 40]) == three(20, 30, 40)
+  expect best_with_idler(thread("1.55 mm", 10, 1), [20, 30, 31, 40]) == four(20, 30, 31, 40)
+}
+
+test "the idler is the smallest gear that fits and isn't in use" {
+  expect best_with_idler(thread("2.5 mm"), [61, 50, 36, 30, 19]) == three(30, 50, 36)
+  expect best_with_idler(thread("2.5 mm"), [61, 50, 36, 36, 30]) == three(30, 36, 36)
+  expect best_with_idler(thread("2.5 mm"), [30, 36]) is none
+}
+
+test "an idler's teeth count in a tie" {
+  // The 20 needs an idler of 30 teeth or more, so its train has 101 in all, and this one has 92.
+  expect best_with_idler(thread("1.5 mm"), [20, 40, 41, 21, 42, 29]) == three(21, 29, 42)
+}
+
+test "an idler from Python is refused unless the machine takes one" {
+  Matcher.best_trains.answer_next([three(20, 30, 40)])
+  expect Plan(job_for(thread("1.5 mm"), [20, 30, 40])) fails WrongAnswer {}
+}
+
 test "a job may have no gears, or no threads" {
   expect best(thread("1 mm"), []) is none
   expect Plan(Job { machine: lathe(), gears: [40, 80], threads: [] }).setups.is_empty()
@@ -65,6 +92,11 @@ test "each thread gets the train that trying every arrangement finds" (small: Sm
 
 test "so does a thread in any unit, with any lead and nine gears" (varied: VariedJob) {
   expect_best_trains(varied.job(gear_count: 9))
+}
+
+test "so does a thread on a machine that takes an idler" (small: SmallJob, varied: VariedJob) {
+  expect_best_trains(with_idler(small.job()))
+  expect_best_trains(with_idler(varied.job(gear_count: 7)))
 }
 
 test "a ratio that's the same as a float, and not as a fraction, isn't a match" {

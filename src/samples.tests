@@ -1,6 +1,6 @@
 // Values that several modules' tests share.
 import ./gears { Pair, Teeth, Train }
-import ./jobs { TeethRange }
+import ./jobs { Job, TeethRange }
 import ./machine { Length, Limits, Machine, Spacing }
 import ./pitch { Pitch }
 import ./threads { Thread, Tolerance }
@@ -35,6 +35,10 @@ pub fn lathe() -> Machine {
 }
 
 pub fn idler_lathe() -> Machine { Machine { ..lathe(), idler: true } }
+
+pub fn with_idler(job: Job) -> Job {
+  Job { ..job, machine: Machine { ..job.machine, idler: true } }
+}
 
 pub fn thread(text: Str, length_mm: Length = 100, tolerance_mm: Tolerance = 0) -> Thread {
   Thread { name: text, pitch: pitch_of(text), length_mm, tolerance_mm }
