@@ -3,7 +3,7 @@ import ./jobs { TeethRange }
 import ./machine { Length, Limits, Machine, Spacing }
 import ./matcher { Matcher }
 import ./model { Purchase, SmallJob, VariedJob, VariedThread }
-import ./samples { any_size, lathe, thread, two }
+import ./samples { any_size, lathe, thread, three, two, with_idler }
 
 fn job_for(pitches: [Str], inventory: [Teeth]) -> Job {
   threads = pitches.map(pitch => thread(pitch))
@@ -164,4 +164,46 @@ test "with no range, the advice is what trying 18 to 200 teeth finds" (varied: V
   drawn = varied.job(gear_count: 4)
   job = Job { machine: drawn.machine, gears: drawn.gears, threads: drawn.threads }
   expect purchase_for(job) == model.best_purchase(job, 18, 200)
+}
+
+// The 30 and the 36 would cut this, but are too small to mesh directly.
+fn idler_job(inventory: [Teeth], least: Teeth, most: Teeth) -> Job {
+  job = with_idler(job_for(["2.5 mm"], inventory))
+  Job { ..job, extra_gear: TeethRange { min: least, max: most } }
+}
+
+test "the extra gear may be either end of three, or the idler" {
+  expect purchase_for(idler_job([36, 41], 1, 200))
+    == Purchase { extra: 30, trains: [some([30, 41, 36])] }
+  expect purchase_for(idler_job([30, 41], 26, 200))
+    == Purchase { extra: 36, trains: [some([30, 41, 36])] }
+  expect purchase_for(idler_job([30, 36], 1, 200))
+    == Purchase { extra: 20, trains: [some([30, 20, 36])] }
+}
+
+test "the idler may be a second copy of either end" {
+  extra: Teeth = each(30, 36)
+  expect purchase_for(idler_job([30, 36], extra, 200))
+    == Purchase { extra, trains: [some([30, extra, 36])] }
+}
+
+test "a new idler has to go on its shaft" {
+  // A 13 would mesh and clear the shafts, but it's only 10.5 mm across its roots.
+  machine = Machine { ..lathe(), shaft_diameter_mm: 10.5, clearance_mm: 0.25, idler: true }
+  job = Job { ..job_for(["2.5 mm"], [40, 48]), machine }
+  expect job.machine.span_for(three(40, 13, 48)) is not none
+  expect extra_for(job) == 14
+
+  Matcher.best_trains_by_extra.answer_next(Map.of_pairs([(13, [some(three(40, 13, 48))])]))
+  expect extra_for(job) fails setups.WrongAnswer {}
+}
+
+test "with an idler, the advice is what trying every extra gear finds" (
+  small: SmallJob,
+  varied: VariedJob,
+) {
+  for job in [with_idler(small.job()), with_idler(varied.job(gear_count: 3))] {
+    most = min(job.extra_gear.max, model.too_many_teeth(job.machine))
+    expect purchase_for(job) == model.best_purchase(job, job.extra_gear.min, most)
+  }
 }

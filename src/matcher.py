@@ -46,6 +46,10 @@ class Window:
         self.low = (self.ratio - error).as_integer_ratio()
         self.high = (self.ratio + error).as_integer_ratio()
 
+    def rank(self, gears):
+        """Returns the train's error, and then what breaks a tie. The least is best."""
+        return abs(ratio_of(gears) - self.ratio), len(gears), sum(gears), gears
+
 
 class SortedPairs:
     """Pairs in order of their ratios, so that half of a train can be looked up from the other half.
@@ -76,8 +80,8 @@ class Choice:
 
     def offer(self, gears):
         """Returns whether the gears became the best train."""
-        error = abs(ratio_of(gears) - self.window.ratio)
-        rank = (error, len(gears), sum(gears), gears)
+        rank = self.window.rank(gears)
+        error = rank[0]
         if error > self.window.max_error or (self.rank is not None and rank >= self.rank):
             return False
 
@@ -113,6 +117,15 @@ def threes(window, places, inventory):
             yield ends.driver, sizes[at], ends.driven
 
 
+def threes_with_new_idler(window, owned, stock, new_sizes):
+    """Yields the best train for each new size as an idler. The best ends go first, and take each size that fits."""
+    sizes = sorted(new_sizes)
+    usable = [ends for ends in owned.ends.completing(window) if owned.fitting(ends, sizes) and not lacking(ends, stock)]
+    for ends in sorted(usable, key=window.rank):
+        for at in reversed(owned.fitting(ends, sizes)):
+            yield ends.driver, sizes.pop(at), ends.driven
+
+
 def fours_from_first(window, halves, seconds):
     """Yields each train of four that fits and is in the window, which the caller may narrow as it goes."""
     for first, max_on_stud, min_teeth in halves:
@@ -137,6 +150,7 @@ def owned_trains(window, search, owned):
 def trains_with_new_size(window, search, new):
     """There are many more new pairs than owned ones, so it's always the new half that's looked up."""
     yield from twos(window, new.direct)
+    yield from threes(window, new, search.inventory)
     yield from fours_from_first(window, search.first_halves, new.second)
     yield from fours_from_second(window, search.second_halves, new.first)
 
@@ -182,7 +196,11 @@ def best_trains_by_extra(search, extras):
             unmatched = Places(without(extras.meshes, found.keys() - stock.keys())) if found else new
 
             # The extra gear is either another copy of a size that's owned, or a new size.
-            for gears in chain(owned_trains(window, search, owned), trains_with_new_size(window, search, unmatched)):
+            for gears in chain(
+                owned_trains(window, search, owned),
+                trains_with_new_size(window, search, unmatched),
+                threes_with_new_idler(window, owned, stock, extras.new_sizes - found.keys()),
+            ):
                 match lacking(gears, stock):
                     case [extra] if extras.sizes.min <= extra <= extras.sizes.max:
                         if choices[extra].offer(gears):

@@ -91,31 +91,41 @@ pub fn Search.new(job: Job) -> Search {
 }
 
 // The gears that could be added, and the pairs that those of a new size make with the inventory's.
-// A new size that can't be mounted has no pairs, so Python finds no train for it.
-pub data Extras { sizes: TeethRange, meshes: Meshes }
+// A new size that can't be mounted isn't listed and has no pairs, so Python finds no train for it.
+pub data Extras { sizes: TeethRange, new_sizes: List<Teeth>, meshes: Meshes }
 
-// Whether one of the pair is owned, and the other is a new size that's allowed and is below `end`.
+// Whether it's a new size that's allowed and is below `end`.
+spec fn is_new_size(teeth: Teeth, job: Job, end: Int) -> Bool {
+  not job.gears.has(teeth)
+    and job.extra_gear.min <= teeth < end
+    and machine.has_rim(job.machine, teeth)
+}
+
+// Whether one of the pair is owned, and the other is such a size.
 spec fn joins_new_size(pair: Pair, job: Job, end: Int) -> Bool {
   new = if job.gears.has(pair.driver) { pair.driven } else { pair.driver }
-  job.gears.has(pair.driver) != job.gears.has(pair.driven)
-    and job.extra_gear.min <= new < end
-    and machine.has_rim(job.machine, new)
+  job.gears.has(pair.driver) != job.gears.has(pair.driven) and is_new_size(new, job, end)
 }
 
 pub fn Extras.new(job: Job) -> Extras {
   claim result.sizes == job.extra_gear
+  claim every teeth: Teeth {
+    result.new_sizes.has(teeth) == is_new_size(teeth, job, job.extra_gear.max + 1)
+  }
+
   claim every pair: Pair {
     if joins_new_size(pair, job, job.extra_gear.max + 1) { lists(result.meshes, pair, job.machine) }
   }
 
   owned = Set.of(job.gears)
-  var meshes = Meshes {}
+  var new_sizes = List<Teeth>(), meshes = Meshes {}
   for extra in job.extra_gear.min..job.extra_gear.max + 1 {
     invariant every pair: Pair {
       if joins_new_size(pair, job, extra) { lists(meshes, pair, job.machine) }
     }
 
     if owned.has(extra) or not job.machine.can_mount(extra) { continue }
+    new_sizes.push(extra)
     spec before = meshes
     for partner in owned {
       invariant every pair: Pair {
@@ -133,7 +143,7 @@ pub fn Extras.new(job: Job) -> Extras {
     }
   }
 
-  Extras { sizes: job.extra_gear, meshes }
+  Extras { sizes: job.extra_gear, new_sizes, meshes }
 }
 
 pub port Matcher {
