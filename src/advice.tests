@@ -1,9 +1,10 @@
 import ./gears { Train }
+import ./hands { Direction, Hand }
 import ./jobs { TeethRange }
 import ./machine { Length, Limits, Machine, Spacing }
 import ./matcher { Matcher }
 import ./model { Purchase, SmallJob, VariedJob, VariedThread }
-import ./samples { any_size, lathe, thread, three, two, with_idler }
+import ./samples { any_size, lathe, thread, three, two, with_hands, with_idler }
 
 fn job_for(pitches: [Str], inventory: [Teeth]) -> Job {
   threads = pitches.map(pitch => thread(pitch))
@@ -198,12 +199,35 @@ test "a new idler has to go on its shaft" {
   expect extra_for(job) fails setups.WrongAnswer {}
 }
 
+fn expect_best_purchase(job: Job) {
+  most = min(job.extra_gear.max, model.too_many_teeth(job.machine))
+  expect purchase_for(job) == model.best_purchase(job, job.extra_gear.min, most)
+}
+
 test "with an idler, the advice is what trying every extra gear finds" (
   small: SmallJob,
   varied: VariedJob,
 ) {
-  for job in [with_idler(small.job()), with_idler(varied.job(gear_count: 3))] {
-    most = min(job.extra_gear.max, model.too_many_teeth(job.machine))
-    expect purchase_for(job) == model.best_purchase(job, job.extra_gear.min, most)
-  }
+  expect_best_purchase(with_idler(small.job()))
+  expect_best_purchase(with_idler(varied.job(gear_count: 3)))
+}
+
+test "so it is for threads of either hand" (
+  varied: VariedJob,
+  direction: Direction,
+  wanted: [Hand?; 4],
+) {
+  job = with_hands(varied.job(gear_count: 3), direction, wanted)
+  expect_best_purchase(job)
+  expect_best_purchase(with_idler(job))
+}
+
+test "a gear that would cut only the other hand isn't recommended, even if Python proposes it" {
+  direction = Direction { stud_cuts: :right, reverser: false }
+  job = idler_job([30, 36], 1, 200)
+  expect extra_for(with_hands(job, direction, [:right])) == 20
+  expect extra_for(with_hands(job, direction, [:left])) is none
+
+  Matcher.best_trains_by_extra.answer_next(Map.of_pairs([(20, [some(three(30, 20, 36))])]))
+  expect extra_for(with_hands(job, direction, [:left])) fails setups.WrongAnswer {}
 }

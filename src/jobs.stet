@@ -18,5 +18,26 @@ pub data Job {
 
 Job is Json
 
+pub data HandWithoutDirection { index: Int }
+
+pub HandWithoutDirection is Shown {
+  fn text(self) -> LogLine {
+    "\"threads[{@index}].hand\": needs the machine to have a direction"
+  }
+}
+
 // A name that isn't known is refused, so that a misspelled limit can't go unnoticed.
-pub fn parse(source: [u8]) -> Job { json.decode_strict<Job>(source) }
+pub fn parse(source: [u8]) -> Job {
+  // The harm: a hand that's asked for is never ignored.
+  claim if succeeds and result.machine.direction is none {
+    every thread in result.threads { thread.hand is none }
+  }
+
+  job = json.decode_strict<Job>(source)
+  if job.machine.direction is none
+      and job.threads.find_where(thread => thread.hand is not none) is some(index) {
+    fail HandWithoutDirection { index }
+  }
+
+  job
+}

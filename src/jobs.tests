@@ -42,6 +42,28 @@ test "idler is true or false" {
   expect machine_refusal(`"idler": ` + each("1", `"true"`, "null")).starts_with(`"machine.idler": `)
 }
 
+fn direction_refusal(value: Str) -> Text { machine_refusal(`"direction": ` + value) }
+
+test "a direction needs both of its fields" {
+  expect direction_refusal(`{ "stud_cuts": "left", "reverser": false }`) == "accepted"
+  expect direction_refusal(`{ "stud_cuts": "left" }`) == `"machine.direction.reverser": is needed`
+  expect direction_refusal(`{ "reverser": true }`) == `"machine.direction.stud_cuts": is needed`
+  expect direction_refusal(`{ "stud_cuts": "up", "reverser": true }`)
+    .starts_with(`"machine.direction.stud_cuts": `)
+  expect direction_refusal(`{ "stud_cuts": "left", "reverser": "no" }`)
+    .starts_with(`"machine.direction.reverser": `)
+  expect direction_refusal(each("null", "true", `"right"`)).starts_with(`"machine.direction": `)
+}
+
+fn hand_refusal(value: Str) -> Text { refusal(`"20 tpi"`, `"20 tpi", "hand": ` + value) }
+
+test "a hand is right or left, and needs a direction" {
+  expect hand_refusal(each(`"left"`, `"right"`))
+    == `"threads[1].hand": needs the machine to have a direction`
+  expect hand_refusal(each(`"Left"`, `""`, "1")) == `"threads[1].hand": must be right or left`
+  expect hand_refusal("null") == `"threads[1].hand": is null`
+}
+
 test "a damaged job is read or refused, with no panic" (position: u16, new_byte: u8?) {
   var source = copy job_json.bytes
   index = Int(position) % source.size

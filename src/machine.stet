@@ -3,7 +3,9 @@
 // Gears are standard spur gears: one with n teeth rolls on a circle of n modules across, and the
 // tips of its teeth stand one module beyond that. Their roots lie 1.25 modules inside it. Each
 // shaft passes through both planes of gears.
+import json { Json }
 import ./gears { Pair, Teeth, Train }
+import ./hands { Direction }
 import ./pitch { Pitch }
 
 pub type Millimeters = Decimal(6)
@@ -21,7 +23,10 @@ pub data Machine {
   clearance_mm: Length,  // the least gap between a gear and anything that it mustn't touch
   spacing_mm: Spacing,
   idler: Bool = false,  // whether a train may have three gears
+  direction: Direction? = none,
 }
+
+Machine is Json { null_is_none = false }
 
 // A distance in halves of a Length's smallest unit, which makes every radius a whole number.
 pub type Distance = i128

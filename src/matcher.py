@@ -141,32 +141,36 @@ def fours_from_second(window, halves, firsts):
                 yield first + second
 
 
-def owned_trains(window, search, owned):
-    yield from twos(window, owned.direct)
-    yield from threes(window, owned, search.inventory)
-    yield from fours_from_first(window, search.first_halves, owned.second)
+def owned_trains(window, routes, search, owned):
+    if routes.direct:
+        yield from twos(window, owned.direct)
+    if routes.by_stud:
+        yield from threes(window, owned, search.inventory)
+        yield from fours_from_first(window, search.first_halves, owned.second)
 
 
-def trains_with_new_size(window, search, new):
+def trains_with_new_size(window, routes, search, new):
     """There are many more new pairs than owned ones, so it's always the new half that's looked up."""
-    yield from twos(window, new.direct)
-    yield from threes(window, new, search.inventory)
-    yield from fours_from_first(window, search.first_halves, new.second)
-    yield from fours_from_second(window, search.second_halves, new.first)
+    if routes.direct:
+        yield from twos(window, new.direct)
+    if routes.by_stud:
+        yield from threes(window, new, search.inventory)
+        yield from fours_from_first(window, search.first_halves, new.second)
+        yield from fours_from_second(window, search.second_halves, new.first)
 
 
 def best_trains(search):
     stock, owned = Counter(search.inventory), Places(search.meshes)
 
-    def best_train(thread):
+    def best_train(thread, routes):
         window = Window(thread, search.lead)
         choice = Choice(window)
-        for gears in owned_trains(window, search, owned):
+        for gears in owned_trains(window, routes, search, owned):
             if not lacking(gears, stock) and choice.offer(gears):
                 window.allow(choice.error)
         return choice.train
 
-    return [best_train(thread) for thread in search.threads]
+    return list(map(best_train, search.threads, search.routes))
 
 
 def widening(first, last):
@@ -185,7 +189,7 @@ def without(meshes, sizes):
 def best_trains_by_extra(search, extras):
     stock, owned, new = Counter(search.inventory), Places(search.meshes), Places(extras.meshes)
 
-    def best_by_extra(thread):
+    def best_by_extra(thread, routes):
         window = Window(thread, search.lead)
         choices, found = defaultdict(lambda: Choice(window)), {}
 
@@ -197,9 +201,9 @@ def best_trains_by_extra(search, extras):
 
             # The extra gear is either another copy of a size that's owned, or a new size.
             for gears in chain(
-                owned_trains(window, search, owned),
-                trains_with_new_size(window, search, unmatched),
-                threes_with_new_idler(window, owned, stock, extras.new_sizes - found.keys()),
+                owned_trains(window, routes, search, owned),
+                trains_with_new_size(window, routes, search, unmatched),
+                threes_with_new_idler(window, owned, stock, extras.new_sizes - found.keys()) if routes.by_stud else (),
             ):
                 match lacking(gears, stock):
                     case [extra] if extras.sizes.min <= extra <= extras.sizes.max:
@@ -207,5 +211,5 @@ def best_trains_by_extra(search, extras):
                             found[extra] = choices[extra].train
         return found
 
-    by_thread = [best_by_extra(thread) for thread in search.threads]
+    by_thread = list(map(best_by_extra, search.threads, search.routes))
     return {extra: [found.get(extra) for found in by_thread] for extra in set().union(*by_thread)}

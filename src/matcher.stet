@@ -1,6 +1,7 @@
 // Asks Python's fractions module which trains match a thread. matcher.py answers the port. It knows
 // no geometry, so it's given the pairs that can mesh, and what each asks of the rest of a train.
 import ./gears { Pair, Teeth, Train }
+import ./hands { Routes }
 import ./jobs { Job, TeethRange }
 import ./machine { Half, Idlers, Machine, runs_first, runs_second, runs_within }
 import ./pitch { Pitch }
@@ -37,6 +38,7 @@ fn Meshes.add(edit self, pair: Pair, lathe: Machine) {
 pub data Search {
   lead: Pitch,
   threads: List<Thread>,
+  routes: List<Routes>,  // for each thread, the trains that cut its hand
   inventory: List<Teeth>,
   meshes: Meshes,
   first_halves: List<Half>,
@@ -50,6 +52,13 @@ pub fn Search.new(job: Job) -> Search {
   claim every pair: Pair {
     if job.gears.has(pair.driver) and job.gears.has(pair.driven) {
       lists(result.meshes, pair, job.machine)
+    }
+  }
+
+  claim result.routes.size == job.threads.size and every index, thread in job.threads {
+    every train: Train {
+      result.routes[index].allow(train)
+        == hands.can_cut(job.machine.direction, thread.wanted_hand(), train)
     }
   }
 
@@ -83,6 +92,9 @@ pub fn Search.new(job: Job) -> Search {
   Search {
     lead: job.machine.lead,
     threads: job.threads,
+    routes: job.threads.map(
+      thread => hands.routes_for(job.machine.direction, thread.wanted_hand())
+    ),
     inventory: job.gears,
     first_halves: meshes.first.map(pair => job.machine.first_half(pair)),
     second_halves: meshes.second.map(pair => job.machine.second_half(pair)),

@@ -1,6 +1,7 @@
 // A slow and obvious selector, and small jobs to compare it on. It calls none of the program's
 // logic.
 import ./gears { Teeth }
+import ./hands { Hand }
 import ./jobs { Job, TeethRange }
 import ./machine { Length, Limits, Machine, Millimeters, Spacing }
 import ./pitch { Pitch }
@@ -80,6 +81,13 @@ fn fits(lathe: Machine, train: [Teeth]) -> Bool {
   false
 }
 
+fn cuts_its_hand(lathe: Machine, train: [Teeth], thread: Thread) -> Bool {
+  direction = lathe.direction else return true
+  other: Hand = if direction.stud_cuts is :right { :left } else { :right }
+  forward = if train.size == 2 { other } else { direction.stud_cuts }
+  direction.reverser or forward == (thread.hand else :right)
+}
+
 fn Candidate.beats(self, other: Candidate) -> Bool {
   (i128(@error_top) * other.error_bottom, @gears.size, @gears.sum(), @gears)
     < (i128(other.error_top) * @error_bottom, other.gears.size, other.gears.sum(), other.gears)
@@ -107,7 +115,7 @@ pub fn best(lathe: Machine, inventory: [Teeth], thread: Thread) -> Candidate? {
     }
 
     if winner is some(rival) and not candidate.beats(rival) { continue }
-    if fits(lathe, train) { winner = candidate }
+    if cuts_its_hand(lathe, train, thread) and fits(lathe, train) { winner = candidate }
   }
 
   winner

@@ -1,7 +1,8 @@
 import ./gears { Teeth }
+import ./hands { Direction, Hand, Lever }
 import ./matcher { Matcher }
 import ./model { SmallJob, VariedJob }
-import ./samples { four, lathe, thread, three, two, with_idler }
+import ./samples { four, lathe, thread, three, two, with_hands, with_idler }
 
 fn job_for(wanted: Thread, inventory: [Teeth]) -> Job {
   Job { machine: lathe(), gears: inventory, threads: [wanted] }
@@ -63,6 +64,40 @@ test "an idler from Python is refused unless the machine takes one" {
   expect Plan(job_for(thread("1.5 mm"), [20, 30, 40])) fails WrongAnswer {}
 }
 
+// Two of these gears cut the pitch, and so do three and four.
+fn handed_job(hand: Hand?, stud_cuts: Hand, reverser: Bool) -> Job {
+  job = job_for(thread("1.5 mm"), [20, 30, 30, 40, 80])
+  with_hands(job, Direction { stud_cuts, reverser }, [hand])
+}
+
+test "with a reverser, hand decides only how it's set" {
+  (hand, stud_cuts, lever): (Hand?, Hand, Lever) = each(
+    (none, :right, :reverse),
+    (:right, :right, :reverse),
+    (:left, :right, :forward),
+    (:right, :left, :forward),
+    (:left, :left, :reverse),
+  )
+
+  setup = Plan(handed_job(hand, stud_cuts, reverser: true)).setups[0]
+  expect setup?.train == two(40, 80) and setup?.reverser == lever
+}
+
+test "with no reverser, hand decides whether the stud is used" {
+  (stud_cuts, other): (Hand, Hand) = each((:right, :left), (:left, :right))
+  by_stud = handed_job(stud_cuts, stud_cuts, reverser: false)
+  expect Plan(by_stud).setups[0]?.train == four(20, 30, 30, 40)
+  expect Plan(with_idler(by_stud)).setups[0]?.train == three(20, 30, 40)
+  expect Plan(handed_job(other, stud_cuts, reverser: false)).setups[0]?.train == two(40, 80)
+}
+
+test "a train of the other hand from Python is refused" {
+  (hand, train): (Hand, Train) =
+    each((:right, two(40, 80)), (:left, three(20, 30, 40)), (:left, four(20, 30, 30, 40)))
+  Matcher.best_trains.answer_next([train])
+  expect Plan(with_idler(handed_job(hand, stud_cuts: :right, reverser: false))) fails WrongAnswer {}
+}
+
 test "a job may have no gears, or no threads" {
   expect best(thread("1 mm"), []) is none
   expect Plan(Job { machine: lathe(), gears: [40, 80], threads: [] }).setups.is_empty()
@@ -97,6 +132,12 @@ test "so does a thread in any unit, with any lead and nine gears" (varied: Varie
 test "so does a thread on a machine that takes an idler" (small: SmallJob, varied: VariedJob) {
   expect_best_trains(with_idler(small.job()))
   expect_best_trains(with_idler(varied.job(gear_count: 7)))
+}
+
+test "so does a thread of either hand" (small: SmallJob, direction: Direction, wanted: [Hand?; 4]) {
+  job = with_hands(small.job(), direction, wanted)
+  expect_best_trains(job)
+  expect_best_trains(with_idler(job))
 }
 
 test "a ratio that's the same as a float, and not as a fraction, isn't a match" {

@@ -1,5 +1,6 @@
 // Values that several modules' tests share.
 import ./gears { Pair, Teeth, Train }
+import ./hands { Direction, Hand }
 import ./jobs { Job, TeethRange }
 import ./machine { Length, Limits, Machine, Spacing }
 import ./pitch { Pitch }
@@ -38,6 +39,13 @@ pub fn idler_lathe() -> Machine { Machine { ..lathe(), idler: true } }
 
 pub fn with_idler(job: Job) -> Job {
   Job { ..job, machine: Machine { ..job.machine, idler: true } }
+}
+
+// `wanted` has an item for each of the job's threads.
+pub fn with_hands(job: Job, direction: Direction, wanted: [Hand?]) -> Job {
+  threads =
+    List.filled_by(job.threads.size, index => Thread { ..job.threads[index], hand: wanted[index] })
+  Job { ..job, machine: Machine { ..job.machine, direction }, threads }
 }
 
 pub fn thread(text: Str, length_mm: Length = 100, tolerance_mm: Tolerance = 0) -> Thread {

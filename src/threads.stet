@@ -1,6 +1,8 @@
 // The threads that customers want, and how accurately a train cuts one. Nothing here is rounded.
 import big { Integer }
+import json { Json }
 import ./gears { Train }
+import ./hands { Hand }
 import ./machine { Length, Millimeters }
 import ./pitch { Pitch }
 
@@ -11,6 +13,15 @@ pub data Thread {
   pitch: Pitch,
   length_mm: Length,
   tolerance_mm: Tolerance = 0,  // the most error that's allowed over the whole length
+  hand: Hand? = none,           // as the job gave it
+}
+
+Thread is Json { null_is_none = false }
+
+pub fn Thread.wanted_hand(self) -> Hand {
+  claim (result is :left) == (@hand == :left)
+
+  @hand else :right
 }
 
 // A number of millimeters.
