@@ -3,6 +3,7 @@ import big
 import unicode
 import ./advice { Advice }
 import ./gears { Train }
+import ./hands { Direction, Lever }
 import ./machine { Distance, Machine, Stud }
 import ./numerals { number_in, spells }
 import ./plans { Plan }
@@ -12,6 +13,7 @@ import ./threads { Fraction, Thread }
 table Column     | title: Str    | align: unicode.Align {
   thread         | "Thread"      | :left
   pitch          | "Pitch"       | :left
+  hand           | "Hand"        | :left
   length         | "Length"      | :right
   accuracy       | "Match"       | :left
   a              | "A"           | :right
@@ -23,6 +25,7 @@ table Column     | title: Str    | align: unicode.Align {
   drive_to_stud  | "Drive-stud"  | :right
   stud_to_screw  | "Stud-screw"  | :right
   drive_to_screw | "Drive-screw" | :right
+  reverser       | "Reverser"    | :left
 }
 
 // Whether the word has six places, and stands for the fraction's size, rounded in that way.
@@ -71,6 +74,11 @@ spec fn shows_stud(cells: [Text], stud: Stud?) -> Bool {
     and shows_distance(under(cells, :stud_to_screw), place.from_screw)
 }
 
+spec fn shows_lever(cells: [Text], lever: Lever?) -> Bool {
+  position = lever else return under(cells, :reverser) == ""
+  under(cells, :reverser) == (if position is :forward { "forward" } else { "reverse" })
+}
+
 spec fn shows_setup(cells: [Text], found: Setup?) -> Bool {
   setup = found else return under(cells, :accuracy) == "missing" and cells.size == Int(Column.a)
   under(cells, :accuracy) == (if setup.cut.accuracy is :exact { "exact" } else { "approximate" })
@@ -79,20 +87,42 @@ spec fn shows_setup(cells: [Text], found: Setup?) -> Bool {
     and shows_error(under(cells, :error), setup.cut.error)
     and shows_stud(cells, setup.stud)
     and shows_distance(under(cells, :drive_to_screw), setup.span)
+    and shows_lever(cells, setup.reverser)
 }
 
 spec fn shows(cells: [Text], thread: Thread, found: Setup?) -> Bool {
   under(cells, :thread) == thread.name
     and under(cells, :pitch) == thread.pitch.written
+    and under(cells, :hand) == (if thread.hand == :left { "left" } else { "right" })
     and spells(under(cells, :length), thread.length_mm.units, 1_000_000)
     and shows_setup(cells, found)
 }
 
+// Whether an operator who has only this row, and does as it says, cuts the hand that it shows.
+spec fn cuts_hand_shown(cells: [Text], direction: Direction) -> Bool {
+  (usual, other): (Str, Str) = if direction.stud_cuts is :right {
+    ("right", "left")
+  } else {
+    ("left", "right")
+  }
+
+  has_two_gears = under(cells, :b) == "-"
+  (forward, reversed) = if has_two_gears { (other, usual) } else { (usual, other) }
+  if direction.reverser and under(cells, :reverser) != "forward" {
+    under(cells, :reverser) == "reverse" and under(cells, :hand) == reversed
+  } else {
+    under(cells, :hand) == forward
+  }
+}
+
 pub fn render(plan: Plan, recommended: Advice?) -> Text {
   heading = "Setup chart for a lead of {plan.job.machine.lead}\n"
-  [heading, tabulate(rows(plan)), advice_text(plan, recommended), legend(plan.job.machine)].join(
-    "\n"
-  )
+  [
+    heading,
+    tabulate(rows(plan), plan.job.machine),
+    advice_text(plan, recommended),
+    legend(plan.job.machine),
+  ].join("\n")
 }
 
 fn legend(lathe: Machine) -> Text {
@@ -101,8 +131,11 @@ fn legend(lathe: Machine) -> Text {
     text.add("B without C is an idler, which meshes with both A and D.\n")
   }
 
-  others = if lathe.idler { "three or four" } else { "four" }
-  text.add("Two gears turn the screw the other way from {others}, so set the reverser to suit.\n")
+  if lathe.direction is none {
+    others = if lathe.idler { "three or four" } else { "four" }
+    text.add("Two gears turn the screw the other way from {others}, so set the reverser to suit.\n")
+  }
+
   text + "Lengths are in mm. Error is over the whole length, and + means too long.\n"
 }
 
@@ -117,7 +150,7 @@ fn advice_text(plan: Plan, recommended: Advice?) -> Text {
   }
 
   gear = "one {if plan.job.gears.has(best.extra) { "more" } else { "new" }} {best.extra}-tooth gear"
-  gained = tabulate(rows(best.plan, with_missing: false))
+  gained = tabulate(rows(best.plan, with_missing: false), plan.job.machine)
   "{summary} Add {gear} to make {best.plan.possible_count()} possible:\n\n{gained}"
 }
 
@@ -128,6 +161,13 @@ fn rows(plan: Plan, with_missing: Bool = true) -> List<List<Text>> {
     shows(result[at], plan.job.threads[index], plan.setups[index])
   }
 
+  // The harm: no row has the operator scrap the work by cutting the other hand.
+  claim every cells in result {
+    if plan.job.machine.direction is some(direction) and under(cells, :accuracy) != "missing" {
+      cuts_hand_shown(cells, direction)
+    }
+  }
+
   var listed = List<List<Text>>()
   for index, setup in plan.setups {
     if with_missing or setup is not none { listed.push(row(plan.job.threads[index], setup)) }
@@ -136,9 +176,19 @@ fn rows(plan: Plan, with_missing: Bool = true) -> List<List<Text>> {
   listed
 }
 
-fn tabulate(body: [List<Text>]) -> Text {
-  titles = Column.all.map(column => Text(column.title))
-  unicode.format_table([titles] + body, Column.all.map(column => column.align))
+fn tabulate(body: [List<Text>], lathe: Machine) -> Text {
+  columns = Column.all.filter(column => column.is_printed(lathe.direction))
+  titles = columns.map(column => Text(column.title))
+  printed = body.map(cells => columns.filter_map(column => Text(try cells.get(Int(column)))))
+  unicode.format_table([titles] + printed, columns.map(column => column.align))
+}
+
+fn Column.is_printed(self, direction: Direction?) -> Bool {
+  match self {
+    :hand => direction is not none
+    :reverser => direction is some(known) and known.reverser
+    else => true
+  }
 }
 
 fn row(thread: Thread, found: Setup?) -> List<Text> {
@@ -149,7 +199,7 @@ fn row(thread: Thread, found: Setup?) -> List<Text> {
   claim shows(result, thread, found)
 
   length = numerals.shortest(thread.length_mm.units, 6)
-  wanted: List<Text> = [thread.name, "{thread.pitch}", length]
+  wanted: List<Text> = [thread.name, "{thread.pitch}", thread.wanted_hand().name, length]
   setup = found else return wanted + ["missing"]
 
   wanted
@@ -157,7 +207,7 @@ fn row(thread: Thread, found: Setup?) -> List<Text> {
     + gear_cells(setup.train)
     + [rounded_text(setup.cut.pitch, :half_up), error_text(setup.cut.error)]
     + stud_cells(setup.stud)
-    + [distance_text(setup.span)]
+    + [distance_text(setup.span), setup.reverser?.name else ""]
 }
 
 // A train of two has no stud, so its gears are A and D.

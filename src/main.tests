@@ -267,3 +267,122 @@ test "ends that are any closer take four gears" {
 
     """
 }
+
+const handed_threads: List<Text> = [
+  `{ "name": "M6", "pitch": "1 mm", "length_mm": 30 }`,
+  `{ "name": "M6 LH", "pitch": "1 mm", "length_mm": 30, "hand": "left" }`,
+  `{ "name": "M10", "pitch": "1.5 mm", "length_mm": 60, "hand": "right" }`,
+  `{ "name": "M10 LH", "pitch": "1.5 mm", "length_mm": 60, "hand": "left" }`,
+  `{ "name": "1/2 UNC", "pitch": "13 tpi", "length_mm": 25, "tolerance_mm": 0.05 }`,
+  `{ "name": "Vise screw", "pitch": "8 tpi", "length_mm": 300, "tolerance_mm": 0.02, "hand": "left" }`,
+]
+
+// The example's machine and gears, with more fields and other threads.
+fn handed_job(fields: Str, threads: [Text]) -> List<u8> {
+  (start, _) = example.cut_bytes(`"threads"`)
+  concat([with_fields(start, fields), `"threads": [`, threads.join(", "), "] }"])
+}
+
+test "with a reverser, each row says how to set it" {
+  fields = `"idler": true, "direction": { "stud_cuts": "right", "reverser": true }`
+  expect run_on(handed_job(fields, handed_threads)) == 0
+  expect Stdout.out == """
+    Setup chart for a lead of 3 mm
+
+    Thread      Pitch   Hand   Length  Match         A   B   C   D      Cuts      Error  Drive-stud  Stud-screw  Drive-screw  Reverser
+    M6          1 mm    right      30  exact        20  40   -  60  1.000000          0          45          75          110  forward
+    M6 LH       1 mm    left       30  exact        20  40   -  60  1.000000          0          45          75          110  reverse
+    M10         1.5 mm  right      60  exact        40   -   -  80  1.500000          0           -           -           90  reverse
+    M10 LH      1.5 mm  left       60  exact        40   -   -  80  1.500000          0           -           -           90  forward
+    1/2 UNC     13 tpi  right      25  approximate  65  40  20  50  1.950000  -0.049213       78.75        52.5          110  forward
+    Vise screw  8 tpi   left      300  missing
+
+    1 thread is missing. Add one new 127-tooth gear to make 1 possible:
+
+    Thread      Pitch  Hand  Length  Match    A   B   C   D      Cuts  Error  Drive-stud  Stud-screw  Drive-screw  Reverser
+    Vise screw  8 tpi  left     300  exact  127  40  20  60  3.175000      0      125.25          60          110  reverse
+
+    A is on the drive shaft, B and C are on the stud, and D is on the lead screw.
+    B without C is an idler, which meshes with both A and D.
+    Lengths are in mm. Error is over the whole length, and + means too long.
+
+    """
+}
+
+test "with no reverser, a thread gets a setup of its own hand, or is missing" {
+  fields = `"idler": true, "direction": { "stud_cuts": "right", "reverser": false }`
+  expect run_on(handed_job(fields, handed_threads)) == 0
+  expect Stdout.out == """
+    Setup chart for a lead of 3 mm
+
+    Thread      Pitch   Hand   Length  Match         A   B   C   D      Cuts      Error  Drive-stud  Stud-screw  Drive-screw
+    M6          1 mm    right      30  exact        20  40   -  60  1.000000          0          45          75          110
+    M6 LH       1 mm    left       30  missing
+    M10         1.5 mm  right      60  exact        20  40   -  40  1.500000          0          45          60          105
+    M10 LH      1.5 mm  left       60  exact        40   -   -  80  1.500000          0           -           -           90
+    1/2 UNC     13 tpi  right      25  approximate  65  40  20  50  1.950000  -0.049213       78.75        52.5          110
+    Vise screw  8 tpi   left      300  missing
+
+    2 threads are missing. Add one new 90-tooth gear to make 1 possible:
+
+    Thread  Pitch  Hand  Length  Match   A  B  C   D      Cuts  Error  Drive-stud  Stud-screw  Drive-screw
+    M6 LH   1 mm   left      30  exact  30  -  -  90  1.000000      0           -           -           90
+
+    A is on the drive shaft, B and C are on the stud, and D is on the lead screw.
+    B without C is an idler, which meshes with both A and D.
+    Lengths are in mm. Error is over the whole length, and + means too long.
+
+    """
+}
+
+test "on a machine whose stud cuts left, it takes two gears to cut right" {
+  fields = `"idler": false, "direction": { "stud_cuts": "left", "reverser": false }`
+  expect run_on(handed_job(fields, handed_threads[..4])) == 0
+  expect Stdout.out == """
+    Setup chart for a lead of 3 mm
+
+    Thread  Pitch   Hand   Length  Match     A   B   C   D      Cuts  Error  Drive-stud  Stud-screw  Drive-screw
+    M6      1 mm    right      30  missing
+    M6 LH   1 mm    left       30  exact    20  40  30  45  1.000000      0          45       56.25       101.25
+    M10     1.5 mm  right      60  exact    40   -   -  80  1.500000      0           -           -           90
+    M10 LH  1.5 mm  left       60  exact    25  40  40  50  1.500000      0       48.75        67.5          110
+
+    1 thread is missing. Add one new 90-tooth gear to make 1 possible:
+
+    Thread  Pitch  Hand   Length  Match   A  B  C   D      Cuts  Error  Drive-stud  Stud-screw  Drive-screw
+    M6      1 mm   right      30  exact  30  -  -  90  1.000000      0           -           -           90
+
+    A is on the drive shaft, B and C are on the stud, and D is on the lead screw.
+    Lengths are in mm. Error is over the whole length, and + means too long.
+
+    """
+}
+
+test "a recommended idler's row says how to set the reverser" {
+  source = fixed_shafts_job
+    .replace("20, 70, 80", "40, 45")
+    .replace("7/16", "5/16")
+    .replace("14 tpi", "18 tpi")
+  expect run_on(with_fields(source, `"direction": { "stud_cuts": "left", "reverser": true }`)) == 0
+  expect Stdout.out == """
+    Setup chart for a lead of 16 tpi
+
+    Thread    Pitch   Hand   Length  Match    A  B  C  D  Cuts  Error  Drive-stud  Stud-screw  Drive-screw  Reverser
+    5/16 UNC  18 tpi  right      25  missing
+
+    1 thread is missing. Add one new 36-tooth gear to make 1 possible:
+
+    Thread    Pitch   Hand   Length  Match   A   B  C   D      Cuts  Error  Drive-stud  Stud-screw  Drive-screw  Reverser
+    5/16 UNC  18 tpi  right      25  exact  40  36  -  45  1.411111      0          38        40.5           78  reverse
+
+    A is on the drive shaft, B and C are on the stud, and D is on the lead screw.
+    B without C is an idler, which meshes with both A and D.
+    Lengths are in mm. Error is over the whole length, and + means too long.
+
+    """
+}
+
+test "a hand on a machine with no direction exits with 2, and prints no chart" {
+  expect run_on(handed_job(`"idler": true`, handed_threads[..2])) == 2 and Stdout.out == ""
+  expect Log.lines == [`change-gears: "threads[1].hand": needs the machine to have a direction`]
+}
