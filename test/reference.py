@@ -1,7 +1,8 @@
 """Works out a job's whole chart another way, for the scripts to compare with the program's.
 
 It shares no code with src/, and has no floats. The program looks up one pair of gears from the other. This instead
-finds the products A*C and B*D whose ratio is within tolerance, and tries every way to make them.
+finds the products A*C and B*D whose ratio is within tolerance, and tries every way to make them. It tries every
+size as an idler.
 """
 import json
 import os
@@ -56,6 +57,7 @@ class Reference:
         self.machine, self.threads, self.stock = job["machine"], job["threads"], Counter(job["gears"])
         self.lead, self.module = millimeters(self.machine["lead"]), Fraction(self.machine["module_mm"])
         self.spacing = {name: (limits["min"], limits["max"]) for name, limits in self.machine["spacing_mm"].items()}
+        self.direction = self.machine.get("direction")
 
         # A larger gear would reach past the farthest that another shaft can be.
         most = ceil(2 * max(high for _, high in self.spacing.values()) / self.module)
@@ -69,13 +71,14 @@ class Reference:
         new_ones, new_twos = Products(product(new)), Products([*product(owned, new), *product(new, owned)])
         self.owned_sizes = [(ones, ones), (twos, twos)]
         self.one_new_size = [(ones, new_ones), (new_ones, ones), (twos, new_twos), (new_twos, twos)]
+        self.idlers = owned + new if self.machine.get("idler") else []
 
     def can_be_bored(self, teeth):
         return self.module * (teeth - Fraction("2.5")) > self.machine["shaft_diameter_mm"]
 
     def distances(self, train):
         """Returns the distances between the shafts, by name, or None if the train doesn't fit."""
-        meshed = [self.module * sum(train[at : at + 2]) / 2 for at in range(0, len(train), 2)]
+        meshed = [self.module * sum(pair) / 2 for pair in (train[:2], train[-2:])]
         if len(train) == 2:
             apart, shafts = {"drive_to_screw": meshed[0]}, ["drive", "screw"]
         else:
@@ -83,7 +86,10 @@ class Reference:
             if span < abs(meshed[0] - meshed[1]):
                 return None
             apart = {"drive_to_stud": meshed[0], "stud_to_screw": meshed[1], "drive_to_screw": span}
-            shafts = ["drive", "stud", "stud", "screw"]
+            shafts = ["drive", *("stud" for _ in train[1:-1]), "screw"]
+            between_ends = span - self.module * (train[0] + 2) / 2 - self.module * (train[-1] + 2) / 2
+            if len(train) == 3 and between_ends < self.machine["clearance_mm"]:
+                return None
 
         for name, distance in apart.items():
             low, high = self.spacing[name]
@@ -93,7 +99,16 @@ class Reference:
                 return None
         return apart
 
+    def reverser(self, thread, train):
+        """Returns how a reverser would have to be set."""
+        forward_cuts = self.direction["stud_cuts"]
+        if len(train) == 2:
+            forward_cuts = {"left": "right", "right": "left"}[forward_cuts]
+        return "forward" if forward_cuts == thread.get("hand", "right") else "reverse"
+
     def cut(self, train):
+        if len(train) == 3:
+            return self.lead * Fraction(train[0], train[2])
         return self.lead * Fraction(prod(train[::2]), prod(train[1::2]))
 
     def error(self, thread, train):
@@ -107,10 +122,14 @@ class Reference:
         found = defaultdict(list)
         for drivers, driven in choices:
             for train in drivers.driving(driven, ratio - slack, ratio + slack):
-                found[tuple((Counter(train) - self.stock).elements())].append(train)
+                with_idlers = [(train[0], idler, train[1]) for idler in self.idlers] if len(train) == 2 else []
+                for gears in train, *with_idlers:
+                    found[tuple((Counter(gears) - self.stock).elements())].append(gears)
         return found
 
     def best(self, thread, trains):
+        if self.direction and not self.direction["reverser"]:
+            trains = [train for train in trains if self.reverser(thread, train) == "forward"]
         ranked = sorted(trains, key=lambda train: (abs(self.error(thread, train)), len(train), sum(train), train))
         return next(filter(self.distances, ranked), None)
 
@@ -133,17 +152,19 @@ class Reference:
         return extra, gains[extra]
 
     def row(self, thread, train):
-        wanted = f"{thread['name']} {thread['pitch']} {decimal(Fraction(thread['length_mm']))}"
+        hand = [thread.get("hand", "right")] if self.direction else []
+        wanted = " ".join([thread["name"], thread["pitch"], *hand, decimal(Fraction(thread["length_mm"]))])
         if train is None:
             return f"{wanted} missing"
 
         error, apart = self.error(thread, train), self.distances(train)
         a, *on_stud, d = train
         return " ".join(map(str, [
-            wanted, "approximate" if error else "exact", a, *(on_stud or "--"), d,
+            wanted, "approximate" if error else "exact", a, *[*on_stud, "-", "-"][:2], d,
             six_places(floor(self.cut(train) * 10**6 + Fraction(1, 2))),
             f"{'+' if error > 0 else '-'}{six_places(ceil(abs(error) * 10**6))}" if error else 0,
             *(decimal(apart[name]) if name in apart else "-" for name in DISTANCES),
+            *([self.reverser(thread, train)] if self.direction and self.direction["reverser"] else []),
         ]))
 
     def chart(self):
@@ -168,7 +189,8 @@ def checked_chart(job, timeout=None):
     """Runs $PROGRAM on the job, and returns the lines that it prints, once they agree with the reference's."""
     source = json.dumps(job)
     lines = subprocess.check_output([os.environ["PROGRAM"]], input=source, text=True, timeout=timeout).splitlines()
-    printed = [" ".join(line.split()) for line in lines[:-3] if line and not line.startswith("Thread ")]
+    legend = max(index for index, line in enumerate(lines) if not line)
+    printed = [" ".join(line.split()) for line in lines[:legend] if line and not line.startswith("Thread ")]
     for got, expected in zip(printed, Reference(source).chart(), strict=True):
         assert got == expected, f"printed:  {got}\nexpected: {expected}\njob: {source}"
     return lines
