@@ -179,11 +179,23 @@ fn rows(plan: Plan, with_missing: Bool = true) -> List<List<Text>> {
 fn tabulate(body: [List<Text>], lathe: Machine) -> Text {
   columns = Column.all.filter(column => column.is_printed(lathe.direction))
   titles = columns.map(column => Text(column.title))
-  printed = body.map(cells => columns.filter_map(column => Text(try cells.get(Int(column)))))
+  printed = body.map(cells => cells_under(columns, cells))
   unicode.format_table([titles] + printed, columns.map(column => column.align))
 }
 
+fn cells_under(columns: [Column], cells: [Text]) -> List<Text> {
+  claim result.size == columns.size
+    and every at, column in columns { under(cells, column) == result[at] }
+
+  columns.map(column => if Int(column) < cells.size { cells[Int(column)] } else { "" })
+}
+
 fn Column.is_printed(self, direction: Direction?) -> Bool {
+  // The harm: nothing that the operator has to set is left off the page.
+  claim result
+    or (self is :hand and direction is none)
+    or (self is :reverser and direction?.reverser != true)
+
   match self {
     :hand => direction is not none
     :reverser => direction is some(known) and known.reverser

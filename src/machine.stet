@@ -283,32 +283,43 @@ pub fn Machine.idlers_for(self, ends: Pair) -> Idlers? {
 
   if not @idler { return none }
 
-  // The idler has to keep each end off the stud, to mesh with both, and to cover the span.
-  Spacing { drive_to_screw, drive_to_stud, stud_to_screw } = @spacing_mm
-  to_clear = @teeth_to_reach(@room_for(ends.driver)) - ends.driver
-  to_mesh = max(
-    @teeth_to_reach(to_distance(drive_to_stud.min)) - ends.driver,
-    @teeth_to_reach(to_distance(stud_to_screw.min)) - ends.driven,
-  )
+  (least, greatest) = @idler_radii(ends)
+  fewest = @teeth_to_reach(least)
+  most = @teeth_within(greatest)
+  prove every idler: Teeth {
+    (idler >= fewest) == (rolling_radius(self, idler) >= least)
+      and (idler <= most) == (rolling_radius(self, idler) <= greatest)
+  }
 
-  uncovered = @teeth_to_reach(to_distance(drive_to_screw.min)) - ends.driver - ends.driven
-  fewest = try Teeth.of(max(max(to_clear, to_mesh), (uncovered + 1).floor_div(2)))
+  // A larger idler cures nothing else, so if the smallest doesn't fit, none does.
+  smallest = try Teeth.of(fewest)
+  prove rolling_radius(self, smallest) >= least
+  prove every idler: Teeth {
+    (@span_for_three(ends, idler) is not none)
+      == (fewest <= idler <= most and @span_for_three(ends, smallest) is not none)
+  }
 
-  // A larger idler cures nothing else, so if this one doesn't fit, none does.
-  if @span_for_three(ends, fewest) is none { return none }
-
-  most = min(
-    @teeth_within(to_distance(drive_to_stud.max)) - ends.driver,
-    @teeth_within(to_distance(stud_to_screw.max)) - ends.driven,
-  )
-
-  Idlers { min: fewest, max: Teeth(min(most, gears.max_teeth)) }
+  if @span_for_three(ends, smallest) is none { return none }
+  Idlers { min: smallest, max: Teeth(min(most, gears.max_teeth)) }
 }
 
-// The fewest teeth that a pair may have in all, to mesh at that distance or more.
+// The least and the greatest radius that an idler may roll on. It has to mesh with both ends, to
+// keep them off the stud, and to cover what they leave of the span.
+fn Machine.idler_radii(self, ends: Pair) -> (Distance, Distance) {
+  Spacing { drive_to_screw, drive_to_stud, stud_to_screw } = @spacing_mm
+  driver = i128(@module_mm.units) * ends.driver
+  driven = i128(@module_mm.units) * ends.driven
+  to_mesh = max(to_distance(drive_to_stud.min) - driver, to_distance(stud_to_screw.min) - driven)
+  to_clear = @room_for(ends.driver) - driver
+  to_cover = (to_distance(drive_to_screw.min) - driver - driven + 1).floor_div(2)
+  greatest = min(to_distance(drive_to_stud.max) - driver, to_distance(stud_to_screw.max) - driven)
+  (max(to_mesh, max(to_clear, to_cover)), greatest)
+}
+
+// The fewest teeth that gears may have in all, for their radii to add up to that distance or more.
 fn Machine.teeth_to_reach(self, distance: Distance) -> i128 { @teeth_within(distance - 1) + 1 }
 
-// The most teeth that a pair may have in all, to mesh at that distance or less.
+// The most that they may have, to add up to that distance or less.
 fn Machine.teeth_within(self, distance: Distance) -> i128 { distance.floor_div(@module_mm.units) }
 
 // Returns how far apart to set the drive shaft and the lead screw, or none if the train doesn't
