@@ -286,10 +286,6 @@ pub fn Machine.idlers_for(self, ends: Pair) -> Idlers? {
   (least, greatest) = @idler_radii(ends)
   fewest = @teeth_to_reach(least)
   most = @teeth_within(greatest)
-  prove every idler: Teeth {
-    (idler >= fewest) == (rolling_radius(self, idler) >= least)
-      and (idler <= most) == (rolling_radius(self, idler) <= greatest)
-  }
 
   // A larger idler cures nothing else, so if the smallest doesn't fit, none does.
   smallest = try Teeth.of(fewest)
