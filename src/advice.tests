@@ -188,6 +188,13 @@ test "the idler may be a second copy of either end" {
     == Purchase { extra, trains: [some([30, extra, 36])] }
 }
 
+test "a new idler goes between the most accurate ends that are in stock" {
+  // These gears are all too small to be the idler. Two of one size would be closer to 2.97 mm.
+  threads = [thread("2.6 mm", 10, 1), thread("2.97 mm", 10, 1)]
+  expect purchase_for(Job { ..idler_job([20, 21, 24], 30, 30), threads })
+    == Purchase { extra: 30, trains: [some([21, 30, 24]), some([20, 30, 21])] }
+}
+
 test "a new idler has to go on its shaft" {
   // A 13 would mesh and clear the shafts, but it's only 10.5 mm across its roots.
   machine = Machine { ..lathe(), shaft_diameter_mm: 10.5, clearance_mm: 0.25, idler: true }
