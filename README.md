@@ -32,7 +32,7 @@ Lengths are in mm. Error is over the whole length, and + means too long.
 
 The last three columns are the distances to set between the shafts' centers. With no file, the job is read from standard input. The exit code is 0 if the chart was printed, even with missing threads, 2 for a bad job or command line or a missing `main.foreign`, 3 if the chart couldn't be written, 1 if Python's answer failed its check, and 101 if Python crashed. A closed pipe, as with `| head`, ends it quietly with 141.
 
-A set of 101 gears with 100 threads takes 2 to 7 seconds. If tolerances are loose and almost nothing fits, each missing thread can add a second or so. Every size in the extra gear's range is tried, so a very wide range is slow if the spacing limits are very wide too. With 1 to 65535 and the example's threads, that set takes over 10 seconds at limits of 10 m, and over a minute and about 2 GB at 100 m. With the default range, each takes under a second.
+A set of 101 gears with 100 threads usually takes 2 to 10 seconds, with or without idlers and hands. If tolerances are loose and almost nothing fits, each missing thread can add a second or so. Every size in the extra gear's range is tried, so a very wide range is slow if the spacing limits are very wide too. With 1 to 65535 and the example's threads, that set takes over 10 seconds at limits of 10 m, and over a minute and about 2 GB at 100 m. Idlers nearly double that. With the default range, each takes about a second.
 
 ## The job
 A job is a JSON file like [examples/lathe.json](examples/lathe.json). Lengths are in millimeters, with up to six places. A pitch is a decimal or a fraction with a unit, such as `"1.25 mm"`, `"1/3 mm"`, `"3/16 in"` or `"11.5 tpi"`.
@@ -42,10 +42,12 @@ A job is a JSON file like [examples/lathe.json](examples/lathe.json). Lengths ar
 | `machine.lead` | How far the cutter advances in one turn of the work with gears of 1 to 1, as a pitch. That's usually the lead screw's. |
 | `machine.module_mm` | The size of the gears' teeth. For a diametral pitch P, it's 25.4 / P. |
 | `machine.shaft_diameter_mm` | The diameter of the shafts, with any bushes or nuts that a gear could hit. |
-| `machine.clearance_mm` | The least gap between a gear's teeth and a shaft that it isn't on. |
+| `machine.clearance_mm` | The least gap between a gear's teeth and a shaft that it isn't on. With an idler, it's also the least between A's teeth and D's. |
 | `machine.spacing_mm` | The `min` and `max` distance between centers, for `drive_to_screw`, `drive_to_stud` and `stud_to_screw`. For shafts that can't move, see below. |
+| `machine.idler` | Optional. If it's `true`, a setup may have three gears. By default it's `false`. |
+| `machine.direction` | Optional, and needs both of its fields. `stud_cuts` is `right` or `left`: the hand that three or four gears cut with the reverser forward, or with no reverser. `reverser` is `true` if the machine has one, and otherwise `false`. |
 | `gears` | Each gear's number of teeth, listed once for each copy. |
-| `threads` | Each has a `name`, a `pitch`, the workpiece's `length_mm`, and optionally `tolerance_mm`, the most error over that length. Without one, it has to be exact. |
+| `threads` | Each has a `name`, a `pitch`, the workpiece's `length_mm`, and optionally `tolerance_mm`, the most error over that length. Without one, it has to be exact. It may also give `hand`, `right` or `left`, and is right by default. Giving `hand` on a machine with no `direction` makes a bad job. |
 | `extra_gear` | Optional. The `min` and `max` teeth of a gear that may be recommended, from 1 to 65535. By default it's 18 to 200, since smaller gears have undercut teeth. |
 
 Whatever the range, a new size is recommended only if it's wider across the roots of its teeth than `shaft_diameter_mm`. That width is the module × (teeth − 2.5), and equal isn't enough. The strength of the rim and room for a keyway aren't checked. Gears that you own are taken as they are, so they're used whatever their roots, and another copy of one may be recommended if it's in the range.
@@ -54,30 +56,60 @@ Gears mesh at exactly the module times half their teeth, with no allowance for p
 
 Two gears, A and D, mesh directly and cut lead × A/D. With four, A drives B and C drives D, B and C turn together on a stud, and they cut lead × A/B × C/D.
 
+## Idlers and hands
+With `idler`, A may drive an idler on the stud, which drives D. They cut lead × A/D, and the idler comes from the inventory like any other gear. It's shown under B, with `-` under C. The most accurate setup still wins, and then the one with fewer gears.
+
+With `direction`, each row shows its thread's hand. Two gears cut the other hand from three or four, and reversing swaps the two. If there's a reverser, hand doesn't affect the choice of gears, and the last column says how to set it. If there's none, a thread gets the best setup that cuts its hand, or is missing. The extra gear is chosen from the same setups, and may be the idler.
+
+[examples/idler_and_hands.json](examples/idler_and_hands.json) adds these to the first example's machine:
+
+    "idler": true,
+    "direction": { "stud_cuts": "right", "reverser": true }
+
+One of its threads is left-hand:
+
+    { "name": "M6 LH", "pitch": "1 mm", "length_mm": 30, "hand": "left" }
+
+```
+Setup chart for a lead of 3 mm
+
+Thread  Pitch   Hand   Length  Match   A   B  C   D      Cuts  Error  Drive-stud  Stud-screw  Drive-screw  Reverser
+M6      1 mm    right      30  exact  20  40  -  60  1.000000      0          45          75          110  forward
+M6 LH   1 mm    left       30  exact  20  40  -  60  1.000000      0          45          75          110  reverse
+M10     1.5 mm  right      60  exact  40   -  -  80  1.500000      0           -           -           90  reverse
+
+No thread is missing, so no extra gear is needed.
+
+A is on the drive shaft, B and C are on the stud, and D is on the lead screw.
+B without C is an idler, which meshes with both A and D.
+Lengths are in mm. Error is over the whole length, and + means too long.
+```
+
 ## What's proved
 **Pitches.** A pitch in mm, inches or tpi is read as exactly the fraction that was written, with 25.4 mm to the inch. Every pitch above 0 that's written as above is accepted, unless it has too many digits.
 
-**Setups.** Nothing is proved about the Python. Each setup that it proposes is checked on every run, and if one fails there's no chart. It's proved that no setup can skip the check, that the check refuses a setup only if it isn't in stock, doesn't fit or is out of tolerance, and that a setup which passes has these properties:
+**Setups.** Nothing is proved about the Python. Each setup that it proposes is checked on every run, and if one fails there's no chart. It's proved that no setup can skip the check, that the check refuses a setup only if it isn't in stock, doesn't fit, is out of tolerance or can't cut the thread's hand, and that a setup of two, three or four gears which passes has these properties:
 
 - It uses no more copies of a gear than the inventory holds. Under the recommendation, that's the inventory and the one extra gear.
 - It's marked exact if, and only if, the ratios are equal as fractions.
-- At the distances that it gives, including the stud's two, its gears mesh within the spacing limits and clear the other shafts.
+- At the distances that it gives, including the stud's two, its gears mesh within the spacing limits and clear the other shafts. It has an idler only if the machine takes one, and then A and D clear each other.
+- If the machine has a `direction`, it cuts the thread's hand, with any reverser set as it says.
 - The pitch that it cuts is the lead times the gears' ratio.
 - Its error is the error over the whole workpiece, and is within the thread's tolerance.
 
-**Missing threads.** Python is given every pair of gears that a train which fits could use, along with limits that say exactly which two of those make four gears that fit. A thread is missing just when Python proposes no train for it. That Python finds a train if there is one is only tested.
+**Missing threads.** Python is given every pair of gears that a train which fits could use, along with limits that say exactly which two of those make four gears that fit, which idlers fit between a pair, and whether a thread's hand allows two gears, or three and four. A thread is missing just when Python proposes no train for it. That Python finds a train if there is one is only tested.
 
 **The recommendation.** It's worked out for just the threads that have no setup. The gear is in the allowed range, and if it's a new size, it's wider across its roots than the shafts. It gives at least one of those threads a setup, and no other gear that Python proposed gives more. There's none only if no proposed gear gives any. Python's proposals are checked on every run, and are refused only if a gear is outside the range, is a new size that's too small for the shafts, or has a setup that fails the check. That Python proposes every useful gear that may be recommended, and none that may not, is only tested.
 
-**The chart's rows.** Each row shows its own thread and that thread's setup, with each value in its column. Lengths and distances are shown exactly, the pitch that's cut is rounded to the nearest millionth, and the error has its sign and is rounded away from zero.
+**The chart's rows.** Each row shows its own thread and that thread's setup, with each value in its column. Lengths and distances are shown exactly, the pitch that's cut is rounded to the nearest millionth, and the error has its sign and is rounded away from zero. If the machine has a `direction`, the gears and the reverser's setting in a row cut the hand that's in that row, in both tables.
 
-The proofs take the geometry in [NOTES.md](NOTES.md) as given, and can't show that it's your machine's.
+The proofs take the geometry in [NOTES.md](NOTES.md) and the job's `stud_cuts` as given, and can't show that they're your machine's.
 
 ## What's only tested
-- That a thread gets its most accurate setup, that a missing thread has none, and that no other gear that may be recommended would give more. These are compared in two ways, both with metric and inch leads, pitches in all three units, and the extra gear's range both given and left out:
+- That a thread gets its most accurate setup, that a missing thread has none, and that no other gear that may be recommended would give more. These are compared in two ways, both with metric and inch leads, pitches in all three units, with and without idlers and hands, and the extra gear's range both given and left out:
   - With trying every arrangement, on generated jobs. Those have up to nine gears for the setups, and up to six for the extra gear. In some, the shafts are about as wide as a useful gear's roots.
-  - With a second implementation, [test/reference.py](test/reference.py), which works out the whole chart. That's on 60 seeded jobs of up to 30 gears, each with a range and without, 60 of up to 10 with loose tolerances, and four jobs of 101.
-- That the search ends in good time with 101 gears on a cramped machine, and with the default range at limits of 10 m and 100 m.
-- Reading the rest of the job from JSON: its gears, lengths, limits and tolerances, the default range, and which pitch goes where.
+  - With a second implementation, [test/reference.py](test/reference.py), which works out the whole chart. That's on 60 seeded jobs of up to 30 gears, each with a range and without, 60 of up to 10 with loose tolerances, 100 of up to 14 that mix idlers and hands, and five jobs of 101.
+- That the search ends in good time with 101 gears on a cramped machine, with idlers and hands on fixed shafts, and with the default range at limits of 10 m and 100 m.
+- Reading the rest of the job from JSON: its gears, lengths, limits and tolerances, `idler`, `direction` and `hand`, the default range, and which pitch goes where.
 - Turning the rows into the printed page: the table's titles and layout, and the sentences around it, including the one that names the extra gear.
 - The exit codes.

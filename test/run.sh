@@ -26,6 +26,9 @@ mv out from_file
 expect_exit 0 "$PROGRAM" < "$example"
 diff from_file out
 
+expect_exit 0 "$PROGRAM" "$(dirname "$example")/idler_and_hands.json"
+expect_text out 'left       30  exact  20  40  -  60'
+
 code=0
 "$PROGRAM" "$example" > /dev/full 2> err || code=$?
 test "$code" = 3
