@@ -1,7 +1,7 @@
 # Notes
 
 ## Open questions about the spec
-None.
+- May the plate keep its `Reverser` column? The ticket for the plate doesn't list one. But on a machine with `direction` and a reverser, a right-hand and a left-hand thread get the same gears, and the legend doesn't mention the reverser, so an operator who had only the plate could cut the wrong hand. Rule 8 forbids that, so on just those machines the plate's rows end with the setting, as the chart's do.
 
 ## Rules that must always hold
 1. No setup uses more copies of a gear than I own.
@@ -11,7 +11,9 @@ None.
 5. A thread is called missing only if my gears can't cut it, and otherwise gets their most accurate setup.
 6. If I buy the one recommended gear, I can cut every thread that it promises. Of the gears that may be recommended, none would give me more threads.
 7. I'm never told to buy a new size of gear whose roots are no wider than my shafts.
-8. If I set up the machine as a row says, I never cut a thread of the other hand than the row shows, even under the recommendation.
+8. If I set up the machine as a row says, I never cut a thread of the other hand than the row shows, even under the recommendation or on the plate.
+9. Every thread that my own gears can cut has a row on the plate, with the same gears as on the chart.
+10. The plate shows no setup that the chart's first table doesn't.
 
 Each of these holds for two, three and four gears.
 
@@ -34,3 +36,5 @@ Each of these holds for two, three and four gears.
 - An error is printed to six places and rounded away from zero, so only an exact thread shows 0.
 - A gear has 1 to 65,535 teeth, and a pitch about 18 digits at most. Longer numbers, and fields that aren't known, are refused and never rounded or skipped.
 - Threads are listed in the job's order, and two may have the same name.
+- The plate leaves out a row only if its thread is missing, or it would repeat an earlier row word for word. So a pitch that's missing for one thread still has a row if another thread's tolerance allows it.
+- A plate with no rows has no `Reverser` title, since there's nothing to set.
