@@ -121,7 +121,8 @@ pub fn render(plan: Plan, recommended: Advice?) -> Text {
     heading,
     tabulate(rows(plan), plan.job.machine),
     advice_text(plan, recommended),
-    legend(plan.job.machine),
+    legend(plan.job.machine)
+      + "Lengths are in mm. Error is over the whole length, and + means too long.\n",
   ].join("\n")
 }
 
@@ -136,7 +137,7 @@ fn legend(lathe: Machine) -> Text {
     text.add("Two gears turn the screw the other way from {others}, so set the reverser to suit.\n")
   }
 
-  text + "Lengths are in mm. Error is over the whole length, and + means too long.\n"
+  text
 }
 
 fn advice_text(plan: Plan, recommended: Advice?) -> Text {
@@ -178,8 +179,12 @@ fn rows(plan: Plan, with_missing: Bool = true) -> List<List<Text>> {
 
 fn tabulate(body: [List<Text>], lathe: Machine) -> Text {
   columns = Column.all.filter(column => column.is_printed(lathe.direction))
+  lay_out(columns, body.map(cells => cells_under(columns, cells)))
+}
+
+// Each row has a cell for each of these columns.
+fn lay_out(columns: [Column], printed: [List<Text>]) -> Text {
   titles = columns.map(column => Text(column.title))
-  printed = body.map(cells => cells_under(columns, cells))
   unicode.format_table([titles] + printed, columns.map(column => column.align))
 }
 
