@@ -1,4 +1,6 @@
 // The setup chart, as plain text.
+part plate
+
 import big
 import unicode
 import ./advice { Advice }

@@ -1,6 +1,6 @@
-// change-gears [JOB]
+// change-gears [--plate] [JOB]
 //
-// Reads a machine, its gears and the threads that are wanted, and prints a setup chart.
+// Reads a machine, its gears and the threads that are wanted, and prints a setup chart or a plate.
 import cli
 import io
 import system
@@ -12,15 +12,16 @@ import ./plans { Plan }
 // Picks change gears for each thread in a job, prints a setup chart, and recommends an extra gear.
 data Options {
   job: cli.File?,  // a JSON file, which is read from standard input if there's none
+  plate: Bool,     // print a short plate for the gear cover in place of the chart
 }
 
 Options is cli.Cli { job as "JOB" }
 
 type Failure { exit_code: u8, message: Text }
 
-fn chart_for(job: Job) -> Text {
+fn page_for(job: Job, is_plate: Bool) -> Text {
   plan = Plan(job)
-  chart.render(plan, advice.recommend(plan))
+  if is_plate { chart.render_plate(plan) } else { chart.render(plan, advice.recommend(plan)) }
 }
 
 fn run(options: Options) {
@@ -28,12 +29,13 @@ fn run(options: Options) {
     fail Failure { exit_code: 2, message: "{e}" }
   }
 
-  text = chart_for(job) catch _ {
-    fail Failure { exit_code: 1, message: "the search gave a wrong answer, so there's no chart" }
+  page = if options.plate { "plate" } else { "chart" }
+  text = page_for(job, is_plate: options.plate) catch _ {
+    fail Failure { exit_code: 1, message: "the search gave a wrong answer, so there's no {page}" }
   }
 
   io.with_stdout(add => add(text)) catch e {
-    fail Failure { exit_code: 3, message: "the chart is incomplete: {e}" }
+    fail Failure { exit_code: 3, message: "the {page} is incomplete: {e}" }
   }
 }
 

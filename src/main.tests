@@ -386,3 +386,137 @@ test "a hand on a machine with no direction exits with 2, and prints no chart" {
   expect run_on(handed_job(`"idler": true`, handed_threads[..2])) == 2 and Stdout.out == ""
   expect Log.lines == [`change-gears: "threads[1].hand": needs the machine to have a direction`]
 }
+
+fn plate_of(source: [u8]) -> u8 {
+  Fs.files["job.json"] = copy source
+  Env.arguments = ["--plate", "job.json"]
+  main()
+}
+
+test "a plate has the threads that can be cut, and no extra gear is looked for" {
+  expect plate_of(example) == 0
+  expect Stdout.out == """
+    Change gears for a lead of 3 mm
+
+    Pitch    Match         A   B   C   D
+    1 mm     exact        20  40  30  45
+    1.5 mm   exact        40   -   -  80
+    1.75 mm  exact        20  40  35  30
+    13 tpi   approximate  65  40  20  50
+
+    A is on the drive shaft, B and C are on the stud, and D is on the lead screw.
+    Two gears turn the screw the other way from four, so set the reverser to suit.
+
+    """
+
+  expect Matcher.best_trains_by_extra never called
+}
+
+// The machine with fixed shafts, with more gears and other threads.
+fn inch_job(threads: [Str]) -> Text {
+  (start, _) = fixed_shafts_job.cut_text(`"gears"`)
+  gears = `"gears": [20, 20, 30, 35, 40, 40, 45, 50, 55, 57, 60, 65, 80, 80]`
+  "{start}{gears}, \"threads\": [{threads.join(", ")}] }"
+}
+
+test "a plate explains an idler" {
+  source = inch_job([
+    `{ "name": "1/2 UNC", "pitch": "13 tpi", "length_mm": 25 }`,
+    `{ "name": "1/4 BSP", "pitch": "19 tpi", "length_mm": 25 }`,
+    `{ "name": "M6", "pitch": "1 mm", "length_mm": 25, "tolerance_mm": 0.02 }`,
+    `{ "name": "M8", "pitch": "1.25 mm", "length_mm": 25, "tolerance_mm": 0.02 }`,
+    `{ "name": "1/4 UNC", "pitch": "20 tpi", "length_mm": 25 }`,
+  ])
+
+  expect plate_of(source) == 0
+  expect Stdout.out == """
+    Change gears for a lead of 16 tpi
+
+    Pitch    Match         A   B   C   D
+    13 tpi   exact        80  20   -  65
+    19 tpi   exact        40  50  60  57
+    1.25 mm  approximate  35  40  45  50
+    20 tpi   exact        40  35   -  50
+
+    A is on the drive shaft, B and C are on the stud, and D is on the lead screw.
+    B without C is an idler, which meshes with both A and D.
+    Two gears turn the screw the other way from three or four, so set the reverser to suit.
+
+    """
+}
+
+test "a plate leaves out a row only if it repeats an earlier one word for word" {
+  source = inch_job([
+    `{ "name": "1/4 UNC", "pitch": "20 tpi", "length_mm": 25 }`,
+    `{ "name": "Acme", "pitch": "10 tpi", "length_mm": 150 }`,
+    `{ "name": "1/2 UNF", "pitch": "20 tpi", "length_mm": 40 }`,
+    `{ "name": "Feed screw", "pitch": "0.1 in", "length_mm": 400 }`,
+    `{ "name": "Long M10", "pitch": "1.5 mm", "length_mm": 300, "tolerance_mm": 0.02 }`,
+    `{ "name": "M10", "pitch": "1.5 mm", "length_mm": 25, "tolerance_mm": 0.02 }`,
+    `{ "name": "M16 fine", "pitch": "1.5 mm", "length_mm": 30, "tolerance_mm": 0.05 }`,
+  ])
+
+  expect plate_of(source) == 0
+  expect Stdout.out == """
+    Change gears for a lead of 16 tpi
+
+    Pitch   Match         A   B   C   D
+    20 tpi  exact        40  35   -  50
+    10 tpi  exact        80  20   -  50
+    0.1 in  exact        80  20   -  50
+    1.5 mm  approximate  40  50  65  55
+
+    A is on the drive shaft, B and C are on the stud, and D is on the lead screw.
+    B without C is an idler, which meshes with both A and D.
+    Two gears turn the screw the other way from three or four, so set the reverser to suit.
+
+    """
+}
+
+test "a plate shows each hand that can be cut" {
+  fields = `"idler": true, "direction": { "stud_cuts": "right", "reverser": false }`
+  threads = [2, 3, 1, 0].map(index => handed_threads[index])
+  expect plate_of(handed_job(fields, threads)) == 0
+  expect Stdout.out == """
+    Change gears for a lead of 3 mm
+
+    Pitch   Hand   Match   A   B  C   D
+    1.5 mm  right  exact  20  40  -  40
+    1.5 mm  left   exact  40   -  -  80
+    1 mm    right  exact  20  40  -  60
+
+    A is on the drive shaft, B and C are on the stud, and D is on the lead screw.
+    B without C is an idler, which meshes with both A and D.
+
+    """
+}
+
+test "if every thread is missing, a plate's titles stand alone" {
+  threads: List<Text> = [
+    `{ "name": "Vise screw", "pitch": "8 tpi", "length_mm": 300 }`,
+    `{ "name": "Feed screw", "pitch": "0.1 in", "length_mm": 400 }`,
+  ]
+
+  expect plate_of(handed_job(`"idler": false`, threads[..each(0, 2)])) == 0
+  expect Stdout.out == """
+    Change gears for a lead of 3 mm
+
+    Pitch  Match  A  B  C  D
+
+    A is on the drive shaft, B and C are on the stud, and D is on the lead screw.
+    Two gears turn the screw the other way from four, so set the reverser to suit.
+
+    """
+}
+
+test "a mistake in the job exits with 2, and prints no plate" {
+  source = inch_job([`{ "name": "M6", "pitch": "1 mm", "length_mm": -30 }`])
+  expect plate_of(source.replace(` "idler": true,`, "")) == 2 and Stdout.out == ""
+  expect Log.lines == [`change-gears: "threads[0].length_mm": must be above 0`]
+}
+
+test "a wrong answer from Python exits with 1, and prints no plate" {
+  Matcher.best_trains.answer_next([two(20, 40), none])
+  expect plate_of(job_json) == 1 and Stdout.out == ""
+  expect Log.lines == ["change-gears: the search gave a wrong answer, so there's no plate"]
+}

@@ -29,6 +29,14 @@ diff from_file out
 expect_exit 0 "$PROGRAM" "$(dirname "$example")/idler_and_hands.json"
 expect_text out 'left       30  exact  20  40  -  60'
 
+expect_exit 0 "$PROGRAM" --plate < "$example"
+expect_text out '13 tpi   approximate  65  40  20  50'
+
+code=0
+"$PROGRAM" --plate "$example" > /dev/full 2> err || code=$?
+test "$code" = 3
+expect_text err 'the plate is incomplete'
+
 code=0
 "$PROGRAM" "$example" > /dev/full 2> err || code=$?
 test "$code" = 3
@@ -47,3 +55,4 @@ expect_text err 'no such file or folder'
 
 expect_exit 0 "$PROGRAM" --help
 expect_text out usage
+expect_text out 'plate for the gear cover'
