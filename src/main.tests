@@ -491,6 +491,31 @@ test "a plate shows each hand that can be cut" {
     """
 }
 
+test "with a reverser, each of a plate's rows says how to set it" {
+  fields = `"idler": true, "direction": { "stud_cuts": "right", "reverser": true }`
+  expect plate_of(handed_job(fields, handed_threads + handed_threads)) == 0
+  expect Stdout.out == """
+    Change gears for a lead of 3 mm
+
+    Pitch   Hand   Match         A   B   C   D  Reverser
+    1 mm    right  exact        20  40   -  60  forward
+    1 mm    left   exact        20  40   -  60  reverse
+    1.5 mm  right  exact        40   -   -  80  reverse
+    1.5 mm  left   exact        40   -   -  80  forward
+    13 tpi  right  approximate  65  40  20  50  forward
+
+    A is on the drive shaft, B and C are on the stud, and D is on the lead screw.
+    B without C is an idler, which meshes with both A and D.
+
+    """
+}
+
+test "a plate with no rows has no reverser to set" {
+  fields = `"direction": { "stud_cuts": "right", "reverser": true }`
+  expect plate_of(handed_job(fields, handed_threads[5..])) == 0
+  expect Stdout.out.contains("\n\nPitch  Hand  Match  A  B  C  D\n\n")
+}
+
 test "if every thread is missing, a plate's titles stand alone" {
   threads: List<Text> = [
     `{ "name": "Vise screw", "pitch": "8 tpi", "length_mm": 300 }`,

@@ -8,7 +8,10 @@ pub fn render_plate(plan: Plan) -> Text {
 }
 
 fn plate_columns(plan: Plan) -> List<Column> {
-  wanted: List<Column> = [:pitch, :hand, :accuracy, :a, :b, :c, :d]
+  var wanted: List<Column> = [:pitch, :hand, :accuracy, :a, :b, :c, :d]
+
+  // With a reverser, the same gears cut either hand, so a row has to say how to set it.
+  if plan.possible_count() > 0 { wanted.push(:reverser) }
   wanted.filter(column => column.is_printed(plan.job.machine.direction))
 }
 
