@@ -100,20 +100,20 @@ spec fn shows(cells: [Text], thread: Thread, found: Setup?) -> Bool {
     and shows_setup(cells, found)
 }
 
-// Whether an operator who has only this row, and does as it says, cuts the hand that it shows.
-spec fn cuts_hand_shown(cells: [Text], direction: Direction) -> Bool {
+// Whether an operator who has only these words of a row, and does as they say, cuts that hand.
+spec fn cuts_hand_shown(direction: Direction, hand: [u8], b: [u8], reverser: [u8]) -> Bool {
   (usual, other): (Str, Str) = if direction.stud_cuts is :right {
     ("right", "left")
   } else {
     ("left", "right")
   }
 
-  has_two_gears = under(cells, :b) == "-"
+  has_two_gears = b == "-"
   (forward, reversed) = if has_two_gears { (other, usual) } else { (usual, other) }
-  if direction.reverser and under(cells, :reverser) != "forward" {
-    under(cells, :reverser) == "reverse" and under(cells, :hand) == reversed
+  if direction.reverser and reverser != "forward" {
+    reverser == "reverse" and hand == reversed
   } else {
-    under(cells, :hand) == forward
+    hand == forward
   }
 }
 
@@ -167,7 +167,7 @@ fn rows(plan: Plan, with_missing: Bool = true) -> List<List<Text>> {
   // The harm: no row has the operator scrap the work by cutting the other hand.
   claim every cells in result {
     if plan.job.machine.direction is some(direction) and under(cells, :accuracy) != "missing" {
-      cuts_hand_shown(cells, direction)
+      cuts_hand_shown(direction, under(cells, :hand), under(cells, :b), under(cells, :reverser))
     }
   }
 

@@ -1,6 +1,31 @@
 // The plate for the gear cover, which is a few columns of the chart's first table.
 part of chart
 
+// Whether the plate's row has what the chart's has, under each of the plate's columns.
+spec fn is_copy(printed: [Text], columns: [Column], cells: [Text]) -> Bool {
+  printed.size == columns.size
+    and every at, column in columns { under(cells, column) == printed[at] }
+}
+
+// What an operator finds under a title, which is nothing if the plate has no such column.
+spec fn on_plate(printed: [Text], columns: [Column], column: Column) -> [u8] {
+  if columns.find(column) is some(at) and at < printed.size { printed[at].bytes } else { [] }
+}
+
+// Whether the columns tell an operator which thread a row is for, and all that has to be set.
+spec fn are_enough(columns: [Column], plan: Plan) -> Bool {
+  columns.has(:pitch)
+    and columns.has(:accuracy)
+    and columns.has(:a)
+    and columns.has(:b)
+    and columns.has(:c)
+    and columns.has(:d)
+    and if plan.job.machine.direction is some(direction) {
+      columns.has(:hand)
+        and if direction.reverser and plans.threads_cut(plan) > 0 { columns.has(:reverser) }
+    }
+}
+
 pub fn render_plate(plan: Plan) -> Text {
   heading = "Change gears for a lead of {plan.job.machine.lead}\n"
   columns = plate_columns(plan)
@@ -8,6 +33,8 @@ pub fn render_plate(plan: Plan) -> Text {
 }
 
 fn plate_columns(plan: Plan) -> List<Column> {
+  claim are_enough(result, plan)
+
   var wanted: List<Column> = [:pitch, :hand, :accuracy, :a, :b, :c, :d]
 
   // With a reverser, the same gears cut either hand, so a row has to say how to set it.
@@ -15,7 +42,59 @@ fn plate_columns(plan: Plan) -> List<Column> {
   wanted.filter(column => column.is_printed(plan.job.machine.direction))
 }
 
-// Of rows that read the same, only the first is kept.
 fn plate_rows(plan: Plan, columns: [Column]) -> List<List<Text>> {
-  Set.of(rows(plan, with_missing: false).map(cells => cells_under(columns, cells))).keys()
+  proved require are_enough(columns, plan)
+
+  // Each of the chart's setups is on the plate, and no other is.
+  claim every index, cells in rows(plan) {
+    plan.setups[index] is none or any printed in result { is_copy(printed, columns, cells) }
+  }
+
+  claim every printed in result {
+    any index, cells in rows(plan) {
+      plan.setups[index] is not none and is_copy(printed, columns, cells)
+    }
+  }
+
+  claim result.all_distinct(printed => printed)
+
+  // The harm: an operator who has only the plate never scraps the work by cutting the other hand.
+  claim every printed in result {
+    if plan.job.machine.direction is some(direction) {
+      cuts_hand_shown(
+        direction,
+        hand: on_plate(printed, columns, :hand),
+        b: on_plate(printed, columns, :b),
+        reverser: on_plate(printed, columns, :reverser),
+      )
+    }
+  }
+
+  first_table = rows(plan)
+  var copies = List<List<Text>>()
+  for index, cells in first_table {
+    invariant every done in 0..index {
+      plan.setups[done] is none
+        or any printed in copies { is_copy(printed, columns, first_table[done]) }
+    }
+
+    invariant every printed in copies {
+      any done in 0..index {
+        plan.setups[done] is not none and is_copy(printed, columns, first_table[done])
+      }
+    }
+
+    if plan.setups[index] is not none { copies.push(cells_under(columns, cells)) }
+  }
+
+  without_repeats(copies)
+}
+
+// Of rows that read the same, only the first is kept.
+fn without_repeats(body: [List<Text>]) -> List<List<Text>> {
+  claim every printed in body { result.has(printed) }
+  claim every printed in result { body.has(printed) }
+  claim result.all_distinct(printed => printed)
+
+  Set.of(body).keys()
 }
