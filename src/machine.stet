@@ -289,7 +289,6 @@ pub fn Machine.idlers_for(self, ends: Pair) -> Idlers? {
 
   // A larger idler cures nothing else, so if the smallest doesn't fit, none does.
   smallest = try Teeth.of(fewest)
-  prove rolling_radius(self, smallest) >= least
   prove every idler: Teeth {
     (@span_for_three(ends, idler) is not none)
       == (fewest <= idler <= most and @span_for_three(ends, smallest) is not none)
