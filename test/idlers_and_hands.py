@@ -3,29 +3,9 @@
 import random
 import sys
 from collections import Counter
-from fractions import Fraction
 
-from random_jobs import random_job
-from reference import checked_chart, millimeters
-
-
-def drawn_job(rng):
-    job = random_job(rng, max_gears=14) if rng.random() < 0.5 else random_job(rng, max_gears=5, tolerances=(0, 0.25, 1))
-    if rng.random() < 0.75:
-        del job["extra_gear"]
-
-    machine = job["machine"]
-    machine["idler"] = rng.random() < 0.85
-    if rng.random() < 0.7:
-        machine["direction"] = {"stud_cuts": rng.choice(["right", "left"]), "reverser": rng.random() < 0.5}
-        for thread in job["threads"][2:]:
-            thread["hand"] = rng.choice(["right", "left"])
-
-    # Half of the pitches are what two ends would cut, of which one may not be owned.
-    sizes = job["gears"] + [rng.randint(15, 130)]
-    for thread in job["threads"][::2]:
-        thread["pitch"] = f"{millimeters(machine['lead']) * Fraction(*rng.sample(sizes, 2))} mm"
-    return job
+from random_jobs import random_job_with_hands
+from reference import checked_chart
 
 
 def outcomes(job):
@@ -43,7 +23,7 @@ def outcomes(job):
 
 seen = Counter()
 for seed in range(int(sys.argv[1]) if sys.argv[1:] else 100):
-    seen.update(outcomes(drawn_job(random.Random(seed))))
+    seen.update(outcomes(random_job_with_hands(random.Random(seed))))
 
 # Jobs in which nothing could be cut would agree too.
 print(seen)

@@ -59,3 +59,22 @@ def random_job(rng, max_gears=30, tolerances=(0, 0, 0.0005, 0.01)):
     if rng.random() < 0.25:
         job["extra_gear"] = {"min": rng.randint(1, 60), "max": rng.randint(60, 130)}
     return job
+
+
+def random_job_with_hands(rng):
+    job = random_job(rng, max_gears=14) if rng.random() < 0.5 else random_job(rng, max_gears=5, tolerances=(0, 0.25, 1))
+    if rng.random() < 0.75:
+        del job["extra_gear"]
+
+    machine = job["machine"]
+    machine["idler"] = rng.random() < 0.85
+    if rng.random() < 0.7:
+        machine["direction"] = {"stud_cuts": rng.choice(["right", "left"]), "reverser": rng.random() < 0.5}
+        for thread in job["threads"][2:]:
+            thread["hand"] = rng.choice(["right", "left"])
+
+    # Half of the pitches are what two ends would cut, of which one may not be owned.
+    sizes = job["gears"] + [rng.randint(15, 130)]
+    for thread in job["threads"][::2]:
+        thread["pitch"] = f"{millimeters(machine['lead']) * Fraction(*rng.sample(sizes, 2))} mm"
+    return job

@@ -1,4 +1,4 @@
-"""Works out a job's whole chart another way, for the scripts to compare with the program's.
+"""Works out a job's whole chart and plate another way, for the scripts to compare with the program's.
 
 It shares no code with src/, and has no floats. The program looks up one pair of gears from the other. This instead
 finds the products A*C and B*D whose ratio is within tolerance, and tries every way to make them. It tries every
@@ -183,6 +183,33 @@ class Reference:
         gear = f"one {'more' if extra in self.stock else 'new'} {extra}-tooth gear"
         lines.append(f"{summary} Add {gear} to make {len(gained)} possible:")
         return lines + [self.row(*setup) for setup in gained]
+
+    def plate(self):
+        """Returns the plate's lines as they're printed, up to its legend."""
+        rows = []
+        for thread in self.threads:
+            if train := self.best_owned(thread):
+                a, *on_stud, d = map(str, train)
+                b, c = [*on_stud, "-", "-"][:2]
+                row = {
+                    "Pitch": thread["pitch"], "Hand": thread.get("hand", "right"),
+                    "Match": "approximate" if self.error(thread, train) else "exact", "A": a, "B": b, "C": c, "D": d,
+                    "Reverser": self.direction and self.reverser(thread, train),
+                }
+                if row not in rows:
+                    rows.append(row)
+
+        titles = ["Pitch", *(["Hand"] if self.direction else []), "Match", "A", "B", "C", "D"]
+        if rows and self.direction and self.direction["reverser"]:
+            titles.append("Reverser")
+        columns = []
+        for title in titles:
+            cells = [title, *(row[title] for row in rows)]
+            pad = str.rjust if title in ("A", "B", "C", "D") else str.ljust
+            columns.append([pad(cell, max(map(len, cells))) for cell in cells])
+
+        table = ["  ".join(cells).rstrip() for cells in zip(*columns)]
+        return [f"Change gears for a lead of {self.machine['lead']}", "", *table, ""]
 
 
 def checked_chart(job, timeout=None):
