@@ -85,6 +85,37 @@ B without C is an idler, which meshes with both A and D.
 Lengths are in mm. Error is over the whole length, and + means too long.
 ```
 
+## The plate
+`--plate` reads the same job, and prints a short plate for the gear cover in place of the chart:
+
+    tmp/main --plate examples/lathe.json
+
+```
+Change gears for a lead of 3 mm
+
+Pitch    Match         A   B   C   D
+1 mm     exact        20  40  30  45
+1.5 mm   exact        40   -   -  80
+1.75 mm  exact        20  40  35  30
+13 tpi   approximate  65  40  20  50
+
+A is on the drive shaft, B and C are on the stud, and D is on the lead screw.
+Two gears turn the screw the other way from four, so set the reverser to suit.
+```
+
+It has the setups of the chart's first table, in the job's order, with no names, lengths, errors or distances. A row that would repeat an earlier one word for word is left out, so `10 tpi` and `0.1 in` both stay. Missing threads are left off without a word, and no extra gear is looked for. If no row is left, the titles stand alone. The exit codes are the chart's.
+
+With `direction`, `Hand` follows `Pitch`. If the machine has a reverser too, each row ends with how to set it, since the same gears then cut either hand. These are the rows for [examples/idler_and_hands.json](examples/idler_and_hands.json):
+
+```
+Pitch   Hand   Match   A   B  C   D  Reverser
+1 mm    right  exact  20  40  -  60  forward
+1 mm    left   exact  20  40  -  60  reverse
+1.5 mm  right  exact  40   -  -  80  reverse
+```
+
+An approximate row was within the tolerance of a thread in the job, and may not be for a longer workpiece. If the drive shaft and the lead screw can move, three or four gears were checked with those two as far apart as their limits and the gears allow.
+
 ## What's proved
 **Pitches.** A pitch in mm, inches or tpi is read as exactly the fraction that was written, with 25.4 mm to the inch. Every pitch above 0 that's written as above is accepted, unless it has too many digits.
 
@@ -103,6 +134,8 @@ Lengths are in mm. Error is over the whole length, and + means too long.
 
 **The chart's rows.** Each row shows its own thread and that thread's setup, with each value in its column. Lengths and distances are shown exactly, the pitch that's cut is rounded to the nearest millionth, and the error has its sign and is rounded away from zero. If the machine has a `direction`, the gears and the reverser's setting in a row cut the hand that's in that row, in both tables.
 
+**The plate's rows.** Every thread that has a setup in the chart's first table has a row on the plate, with the same pitch, match and gears. Every row on the plate is a copy of one of those, and no two are the same. If the machine has a `direction`, the gears and the reverser's setting in a row cut the hand that's in that row.
+
 The proofs take the geometry in [NOTES.md](NOTES.md) and the job's `stud_cuts` as given, and can't show that they're your machine's.
 
 ## What's only tested
@@ -112,4 +145,5 @@ The proofs take the geometry in [NOTES.md](NOTES.md) and the job's `stud_cuts` a
 - That the search ends in good time with 101 gears on a cramped machine, with idlers and hands on fixed shafts, and with the default range at limits of 10 m and 100 m.
 - Reading the rest of the job from JSON: its gears, lengths, limits and tolerances, `idler`, `direction` and `hand`, the default range, and which pitch goes where.
 - Turning the rows into the printed page: the table's titles and layout, and the sentences around it, including the one that names the extra gear.
+- The order of the plate's rows and columns, its layout and its legend. Whole plates are compared with the second implementation's, on 40 seeded jobs that mix idlers, hands and repeated threads, and on one of 101 gears.
 - The exit codes.
