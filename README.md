@@ -119,24 +119,27 @@ An approximate row was within the tolerance of a thread in the job, and may not 
 ## What's proved
 **Pitches.** A pitch in mm, inches or tpi is read as exactly the fraction that was written, with 25.4 mm to the inch. Every pitch above 0 that's written as above is accepted, unless it has too many digits.
 
-**Setups.** Nothing is proved about the Python. Each setup that it proposes is checked on every run, and if one fails there's no chart. It's proved that no setup can skip the check, that the check refuses a setup only if it isn't in stock, doesn't fit, is out of tolerance or can't cut the thread's hand, and that a setup of two, three or four gears which passes has these properties:
+**Setups.** Nothing is proved about the Python. Each setup that it proposes is checked on every run, and if one fails there's no chart. No setup can skip the check, and one is refused only if it isn't in stock, doesn't fit, is out of tolerance or can't cut the thread's hand. These are proved of each setup that passes:
 
 - It uses no more copies of a gear than the inventory holds. Under the recommendation, that's the inventory and the one extra gear.
 - It's marked exact if, and only if, the ratios are equal as fractions.
-- At the distances that it gives, including the stud's two, its gears mesh within the spacing limits and clear the other shafts. It has an idler only if the machine takes one, and then A and D clear each other.
+- At the distances on the chart, its gears mesh within the spacing limits and clear the other shafts that it uses. Two gears aren't checked against the stud, and may hit it if it stays on the machine.
+- It has an idler only if the machine takes one, and then A and D clear each other.
 - If the machine has a `direction`, it cuts the thread's hand, with any reverser set as it says.
 - The pitch that it cuts is the lead times the gears' ratio.
 - Its error is the error over the whole workpiece, and is within the thread's tolerance.
 
-**Missing threads.** Python is given every pair of gears that a train which fits could use, along with limits that say exactly which two of those make four gears that fit, which idlers fit between a pair, and whether a thread's hand allows two gears, or three and four. A thread is missing just when Python proposes no train for it. That Python finds a train if there is one is only tested.
+**Missing threads.** A thread is missing just when Python proposes no setup for it. What Python is told about your gears, the machine and the thread's hand rules out no setup that would work. That it finds a setup if there is one, and picks the most accurate, is only tested.
 
 **The recommendation.** It's worked out for just the threads that have no setup. The gear is in the allowed range, and if it's a new size, it's wider across its roots than the shafts. It gives at least one of those threads a setup, and no other gear that Python proposed gives more. There's none only if no proposed gear gives any. Python's proposals are checked on every run, and are refused only if a gear is outside the range, is a new size that's too small for the shafts, or has a setup that fails the check. That Python proposes every useful gear that may be recommended, and none that may not, is only tested.
 
 **The chart's rows.** Each row shows its own thread and that thread's setup, with each value in its column. Lengths and distances are shown exactly, the pitch that's cut is rounded to the nearest millionth, and the error has its sign and is rounded away from zero. If the machine has a `direction`, the gears and the reverser's setting in a row cut the hand that's in that row, in both tables.
 
-**The plate's rows.** Every thread that has a setup in the chart's first table has a row on the plate, with the same pitch, match and gears. Every row on the plate is a copy of one of those, and no two are the same. If the machine has a `direction`, the gears and the reverser's setting in a row cut the hand that's in that row.
+**The plate's rows.** Every thread that has a setup in the chart's first table has a row on the plate, with the same pitch, match and gears. Every row on the plate is a copy of one of those, and no two are the same. If the machine has a `direction`, the gears and the reverser's setting in a row cut the hand that's in that row. A row is proved to fit only at the chart's distances, and to be within tolerance only over its thread's length. The plate shows neither.
 
-The proofs take the geometry in [NOTES.md](NOTES.md) and the job's `stud_cuts` as given, and can't show that they're your machine's.
+For both the chart and the plate, the proofs cover what's in each row. Printing the rows under the right titles is only tested.
+
+Apart from the stud with two gears, the proofs use the geometry in [NOTES.md](NOTES.md). They take that and the job's `stud_cuts` as given, and can't show that they're your machine's.
 
 ## What's only tested
 - That a thread gets its most accurate setup, that a missing thread has none, and that no other gear that may be recommended would give more. These are compared in two ways, both with metric and inch leads, pitches in all three units, with and without idlers and hands, and the extra gear's range both given and left out:
