@@ -20,3 +20,29 @@ One bug was found.
 - About 70 odd jobs: empty lists, odd pitches, the largest and smallest numbers, control characters in names, repeated, null and unknown fields, other encodings, and a job cut short or given twice.
 - Links, pipes, closed streams, the chart piped back in, a missing `main.foreign`, and a stray `fractions.py` on Python's path.
 - Large jobs: 100 threads took 4 to 12 s with 101 gears, 21 s with 181, and 35 s with 101 on a cramped machine. 5,000 threads with 12 gears took 7 s.
+
+## 2027-01-08, at fbfb778
+One new bug was found. The code hasn't changed since the review above, so its bug is still there.
+
+### Bug: on shafts that can't move, gears are offered that fail the clearance, or jam
+README.md says "for shafts that can't move, give the distance less and plus the play that you allow". Each input here does that. The spec says that an arrangement that fails a clearance check is never offered, and so does rule 3.
+
+- **Input:** examples/lathe.json with `"idler": true` and a clearance of 0.25, for shafts fixed 74 mm apart with 0.5 of play. So `drive_to_screw` is 73.5 to 74.5.
+- **Right answer:** M12 gets 20 40 35 30, as it does with limits of 74 to 74. It mustn't get 35 and 60 with an idler. Those two are in one plane, and their tips reach 27.75 and 46.5 mm, so they overlap by 0.25 mm.
+- **What it did:** it exits with 0, and both the chart and the plate give `exact  35  25  -  60`. The chart says to set Drive-screw to 74.5, which that machine can't do. With `"gears": [35, 25]` and just that thread, it says to buy the 60.
+
+They overlap only if the play is more than the clearance. With less play, the gap is still too small. Both of these have the example's clearance of 2, and 0.25 of play:
+- With an idler and shafts at 76 (75.75 to 76.25), M12 gets the same three gears, whose ends are 1.75 mm apart. It should again get 20 40 35 30.
+- With no idler and shafts at 106.5 (106.25 to 106.75), it says to buy a 127, which is 1.75 mm from the lead screw in both of the setups that it promises. It should recommend the 67, as it does with limits of 106.5 to 106.5.
+
+Equal limits aren't a way round it, since they allow two gears no play. The answers are right for shafts that really do move between those limits.
+
+### Known gap that could hurt, for the owner to decide
+**A recommended gear may have almost no rim.** Give examples/lathe.json shafts of 22 mm, a clearance of 1 and one thread of 0.3 mm. It says to buy an 18, which has 0.625 mm of metal between its bore and its roots, so a keyway would cut through it. README.md says that the rim and the keyway aren't checked, but the chart doesn't.
+
+### What was tried, with no other fault
+- 600 seeded jobs of 7 to 24 gears, with idlers, hands and eight modules. Shuffling the gears and threads changed no answer. Swapping the machine's two ends and inverting the exact ratios left the same threads missing. In the 526 with a recommendation, adding that gear gave just the promised setups. In 24, adding each allowed size in turn found no better gear.
+- The 22 cases in examples.jsonl and ticket.jsonl.
+- About 80 ways to write a tolerance, a gear, a pitch, a name or the command line, including exponents, quoted numbers, numbers that would wrap at 32 or 64 bits, mixed fractions, and Chinese and Hebrew names. Each was read rightly or refused.
+- Interrupting or killing it during a search, killing its Python, 32 runs at once, running it from an oddly named folder or by the PATH, and odd locale and Python settings. No stopped run printed part of a chart, or left Python running.
+- Twelve large jobs, including 24,000 gears, a fixed stud, very fine and very coarse pitches, and a lead or limits in the wrong unit. Eleven took under 5 s. 1,000 missing threads with a range of 1 to 65535 and limits of 1 m took 46 s.
