@@ -1,7 +1,7 @@
 # Notes
 
 ## Open questions about the spec
-- May the plate keep its `Reverser` column? The ticket for the plate doesn't list one. But on a machine with `direction` and a reverser, a right-hand and a left-hand thread get the same gears, and the legend doesn't mention the reverser, so an operator who had only the plate could cut the wrong hand. Rule 8 forbids that, so on just those machines the plate's rows end with the setting, as the chart's do.
+None.
 
 ## Rules that must always hold
 1. No setup uses more copies of a gear than I own.
@@ -37,4 +37,4 @@ Each of these holds for two, three and four gears.
 - A gear has 1 to 65,535 teeth, and a pitch about 18 digits at most. Longer numbers, and fields that aren't known, are refused and never rounded or skipped.
 - Threads are listed in the job's order, and two may have the same name.
 - The plate leaves out a row only if its thread is missing, or it would repeat an earlier row word for word. So a pitch that's missing for one thread still has a row if another thread's tolerance allows it.
-- A plate with no rows has no `Reverser` title, since there's nothing to set.
+- With `direction` and a reverser, the plate's rows end with how to set it. A plate with no rows has no `Reverser` title, since there's nothing to set.
