@@ -1,5 +1,6 @@
 // These tests run the real main, with the real Python, on fake files.
 import system { FakeDisk, FakeEnv, FakeLog, FakeStdout }
+import ./machine { Length }
 import ./matcher { Matcher }
 import ./samples { job_json, two }
 
@@ -544,4 +545,91 @@ test "a wrong answer from Python exits with 1, and prints no plate" {
   Matcher.best_trains.answer_next([two(20, 40), none])
   expect plate_of(job_json) == 1 and Stdout.out == ""
   expect Log.lines == ["change-gears: the search gave a wrong answer, so there's no plate"]
+}
+
+// Gives the job's machine other limits, under one of the three names.
+fn with_limits(source: [u8], name: Str, least: Length, most: Length) -> List<u8> {
+  (start, some(limits)) = source.cut_bytes(name) else panic("the job has those limits")
+  (_, some(rest)) = limits.cut('}') else panic("the limits end")
+  concat([start, "{name}\": \{ \"min\": {least}, \"max\": {most} }", rest])
+}
+
+// The example's machine, with other gears and threads.
+fn example_with(gears: [Int], threads: [Str]) -> List<u8> {
+  (start, _) = example.cut_bytes(`"gears"`)
+  concat([start, "\"gears\": {gears}, \"threads\": [{threads.join(", ")}] }"])
+}
+
+const m10 = `{ "name": "M10", "pitch": "1.5 mm", "length_mm": 60 }`
+const m64 = `{ "name": "M64", "pitch": "6 mm", "length_mm": 100 }`
+
+test "two gears that would cover the stud give way to four" {
+  source = with_limits(example, "stud_to_screw", 45, 60)
+  expect run_on(source) == 0
+  expect Stdout.out == """
+    Setup chart for a lead of 3 mm
+
+    Thread      Pitch    Length  Match         A   B   C   D      Cuts      Error  Drive-stud  Stud-screw  Drive-screw
+    M6          1 mm         30  exact        20  40  30  45  1.000000          0          45       56.25       101.25
+    M10         1.5 mm       60  exact        25  50  40  40  1.500000          0       56.25          60          110
+    M12         1.75 mm      80  exact        20  40  35  30  1.750000          0          45       48.75        93.75
+    1/2 UNC     13 tpi       25  approximate  65  40  20  50  1.950000  -0.049213       78.75        52.5          110
+    Vise screw  8 tpi       300  missing
+    Feed screw  0.1 in      400  missing
+    Micrometer  40 tpi       25  missing
+
+    3 threads are missing. Add one new 127-tooth gear to make 2 possible:
+
+    Thread      Pitch   Length  Match    A   B   C   D      Cuts  Error  Drive-stud  Stud-screw  Drive-screw
+    Vise screw  8 tpi      300  exact  127  40  20  60  3.175000      0      125.25          60          110
+    Feed screw  0.1 in     400  exact  127  50  20  60  2.540000      0      132.75          60          110
+
+    A is on the drive shaft, B and C are on the stud, and D is on the lead screw.
+    Two gears turn the screw the other way from four, so set the reverser to suit.
+    Lengths are in mm. Error is over the whole length, and + means too long.
+
+    """
+
+  expect plate_of(source) == 0 and Stdout.out.contains("\n1.5 mm   exact        25  50  40  40")
+}
+
+test "the empty stud may have just the clearance from an extra gear" {
+  source = example_with([40], [m10])
+  expect run_on(with_limits(source, "stud_to_screw", 45, 71.5)) == 0
+  expect Stdout.out.contains("""
+    Thread  Pitch   Length  Match    A  B  C  D  Cuts  Error  Drive-stud  Stud-screw  Drive-screw
+    M10     1.5 mm      60  missing
+
+    1 thread is missing. Add one new 80-tooth gear to make 1 possible:
+
+    Thread  Pitch   Length  Match   A  B  C   D      Cuts  Error  Drive-stud  Stud-screw  Drive-screw
+    M10     1.5 mm      60  exact  40  -  -  80  1.500000      0           -           -           90
+    """)
+
+  expect run_on(with_limits(source, "stud_to_screw", 45, 71.499999)) == 0
+  expect Stdout.out.contains(" missing. No single extra gear of 18 to 200 teeth would help.\n")
+}
+
+test "two gears that leave the stud no room may fit the other way round" {
+  source = example_with([40, 80], [m10, m64])
+  expect run_on(with_limits(source, "stud_to_screw", 45, 71.499999)) == 0
+  expect Stdout.out.contains("""
+    Thread  Pitch   Length  Match     A  B  C   D      Cuts  Error  Drive-stud  Stud-screw  Drive-screw
+    M10     1.5 mm      60  missing
+    M64     6 mm       100  exact    80  -  -  40  6.000000      0           -           -           90
+
+    1 thread is missing. No single extra gear of 18 to 200 teeth would help.
+    """)
+}
+
+test "the empty stud's place has to make a triangle with the shafts, which may be flat" {
+  source = with_limits(example_with([40, 45, 80, 90], [m10, m64]), "stud_to_screw", 45, 60)
+  expect run_on(with_limits(source, "drive_to_stud", 161.25, 200)) == 0
+  expect Stdout.out.contains("""
+    Thread  Pitch   Length  Match     A  B  C   D      Cuts  Error  Drive-stud  Stud-screw  Drive-screw
+    M10     1.5 mm      60  missing
+    M64     6 mm       100  exact    90  -  -  45  6.000000      0           -           -       101.25
+
+    1 thread is missing. No single extra gear of 18 to 200 teeth would help.
+    """)
 }
