@@ -74,15 +74,19 @@ pub spec fn has_rim(machine: Machine, teeth: Teeth) -> Bool {
   machine.module_mm.units * (10 * teeth - 25) > 10 * machine.shaft_diameter_mm.units
 }
 
+// The centers of the three shafts form a triangle, which may be flat.
+spec fn is_triangle(from_drive: Int, from_screw: Int, span: Int) -> Bool {
+  span <= from_drive + from_screw
+    and from_drive <= span + from_screw
+    and from_screw <= span + from_drive
+}
+
 spec fn fits_with_stud(machine: Machine, first: Pair, second: Pair, span: Int) -> Bool {
   from_drive = meshed(machine, first)
   from_screw = meshed(machine, second)
   allows(machine.spacing_mm.drive_to_stud, from_drive)
     and allows(machine.spacing_mm.stud_to_screw, from_screw)
-    // The three shafts form a triangle, which may be flat.
-    and span <= from_drive + from_screw
-    and from_drive <= span + from_screw
-    and from_screw <= span + from_drive
+    and is_triangle(from_drive, from_screw, span)
     // Each gear clears the two shafts that it isn't on.
     and clears(machine, first.driver, from_drive)
     and clears(machine, first.driver, span)
@@ -94,12 +98,22 @@ spec fn fits_with_stud(machine: Machine, first: Pair, second: Pair, span: Int) -
     and clears(machine, second.driven, span)
 }
 
+// Whether the stud, with no gear on it, can stand there and clear both gears of a train of two.
+spec fn is_out_of_the_way(machine: Machine, place: Stud, pair: Pair, span: Int) -> Bool {
+  allows(machine.spacing_mm.drive_to_stud, place.from_drive)
+    and allows(machine.spacing_mm.stud_to_screw, place.from_screw)
+    and is_triangle(place.from_drive, place.from_screw, span)
+    and clears(machine, pair.driver, place.from_drive)
+    and clears(machine, pair.driven, place.from_screw)
+}
+
 // Whether the train works with the drive shaft and the lead screw `span` apart.
 pub spec fn fits_at(machine: Machine, train: Train, span: Int) -> Bool {
   allows(machine.spacing_mm.drive_to_screw, span) and match train {
     :two(pair) => span == meshed(machine, pair)
       and clears(machine, pair.driver, span)
       and clears(machine, pair.driven, span)
+      and any place: Stud { is_out_of_the_way(machine, place, pair, span) }
     :three(ends, idler) => machine.idler
       and fits_with_stud(machine, into_idler(ends, idler), from_idler(ends, idler), span)
       and gap_between(machine, ends, span) >= 2 * machine.clearance_mm.units

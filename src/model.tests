@@ -54,12 +54,30 @@ fn ends_jam(lathe: Machine, train: [Teeth], span: F64) -> Bool {
   span - outside_diameters / 2 < F64(lathe.clearance_mm)
 }
 
+// The distances within the limits, a quarter of a millimeter apart and the farthest first.
+fn settings(limits: Limits) -> List<F64> {
+  steps = (limits.max.units - limits.min.units) / 250_000
+  List.filled_by(steps + 1, step => F64(limits.max) - 0.25 * F64(step))
+}
+
+// Tries each place for a stud that has no gear on it.
+fn has_room_for_stud(lathe: Machine, train: [Teeth], span: F64) -> Bool {
+  from_drive = settings(lathe.spacing_mm.drive_to_stud)
+    .filter(distance => is_clear(lathe, train[..1], [0], [[0.0, distance]]))
+  from_screw = settings(lathe.spacing_mm.stud_to_screw)
+    .filter(distance => is_clear(lathe, train[1..], [0], [[0.0, distance]]))
+  from_drive.any(
+    first => from_screw.any(second => (first - second).abs() <= span <= first + second)
+  )
+}
+
 fn fits(lathe: Machine, train: [Teeth]) -> Bool {
   spacing = lathe.spacing_mm
   first = F64(lathe.module_mm) * F64(train[0] + train[1]) / 2
   if train.size == 2 {
     return is_within(spacing.drive_to_screw, first)
       and is_clear(lathe, train, [0, 1], [[0.0, first], [first, 0.0]])
+      and has_room_for_stud(lathe, train, first)
   }
 
   second = F64(lathe.module_mm) * F64(train.last_items(2).sum()) / 2

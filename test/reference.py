@@ -76,10 +76,25 @@ class Reference:
     def can_be_bored(self, teeth):
         return self.module * (teeth - Fraction("2.5")) > self.machine["shaft_diameter_mm"]
 
+    def has_room_for_stud(self, train, span):
+        """The places that clear each gear make a ring around its shaft, and the two rings have to meet."""
+        rings = []
+        for teeth, name in zip(train, ("drive_to_stud", "stud_to_screw")):
+            low, high = self.spacing[name]
+            clear = (self.module * (teeth + 2) + self.machine["shaft_diameter_mm"]) / 2 + self.machine["clearance_mm"]
+            rings.append((max(low, clear), high))
+
+        return all(
+            inner <= outer and span <= outer + other_outer and inner <= span + other_outer
+            for (inner, outer), (_, other_outer) in (rings, rings[::-1])
+        )
+
     def distances(self, train):
         """Returns the distances between the shafts, by name, or None if the train doesn't fit."""
         meshed = [self.module * sum(pair) / 2 for pair in (train[:2], train[-2:])]
         if len(train) == 2:
+            if not self.has_room_for_stud(train, meshed[0]):
+                return None
             apart, shafts = {"drive_to_screw": meshed[0]}, ["drive", "screw"]
         else:
             span = Fraction(min(sum(meshed), self.spacing["drive_to_screw"][1]))
