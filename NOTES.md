@@ -14,6 +14,7 @@ None.
 8. If I set up the machine as a row says, I never cut a thread of the other hand than the row shows, even under the recommendation or on the plate.
 9. Every thread that my own gears can cut has a row on the plate, with the same gears as on the chart.
 10. The plate shows no setup that the chart's first table doesn't.
+11. I'm never offered gears that lack the clearance from any of my three shafts, including the stud when only two gears are used.
 
 Each of these holds for two, three and four gears.
 

@@ -56,6 +56,8 @@ Gears mesh at exactly the module times half their teeth, with no allowance for p
 
 Two gears, A and D, mesh directly and cut lead × A/D. With four, A drives B and C drives D, B and C turn together on a stud, and they cut lead × A/B × C/D.
 
+The stud stays on the machine, so **with two gears, move the empty stud clear of them.** They're offered only if it has a place, within both of its limits, where it keeps the clearance from both. The three centers have to form a triangle, which may be flat. The row doesn't give that place, and shows `-` for the stud's distances.
+
 ## Idlers and hands
 With `idler`, A may drive an idler on the stud, which drives D. They cut lead × A/D, and the idler comes from the inventory like any other gear. It's shown under B, with `-` under C. The most accurate setup still wins, and then the one with fewer gears.
 
@@ -123,7 +125,7 @@ An approximate row was within the tolerance of a thread in the job, and may not 
 
 - It uses no more copies of a gear than the inventory holds. Under the recommendation, that's the inventory and the one extra gear.
 - It's marked exact if, and only if, the ratios are equal as fractions.
-- At the distances on the chart, its gears mesh within the spacing limits and clear the other shafts that it uses. Two gears aren't checked against the stud, and may hit it if it stays on the machine.
+- At the distances on the chart, its gears mesh within the spacing limits and clear the shafts that they aren't on. With two gears, the empty stud has a place within its limits where it clears both.
 - It has an idler only if the machine takes one, and then A and D clear each other.
 - If the machine has a `direction`, it cuts the thread's hand, with any reverser set as it says.
 - The pitch that it cuts is the lead times the gears' ratio.
@@ -139,7 +141,7 @@ An approximate row was within the tolerance of a thread in the job, and may not 
 
 For both the chart and the plate, the proofs cover what's in each row. Printing the rows under the right titles is only tested.
 
-Apart from the stud with two gears, the proofs use the geometry in [NOTES.md](NOTES.md). They take that and the job's `stud_cuts` as given, and can't show that they're your machine's.
+The proofs use the geometry in [NOTES.md](NOTES.md). They take that and the job's `stud_cuts` as given, and can't show that they're your machine's.
 
 ## What's only tested
 - That a thread gets its most accurate setup, that a missing thread has none, and that no other gear that may be recommended would give more. These are compared in two ways, both with metric and inch leads, pitches in all three units, with and without idlers and hands, and the extra gear's range both given and left out:

@@ -47,7 +47,7 @@ test "a range may allow an extra gear as small as can be mounted, or as large as
     ..lathe(),
     shaft_diameter_mm: 0.499999,
     clearance_mm: 0.25,
-    spacing_mm: Spacing { ..lathe().spacing_mm, drive_to_screw: fixed },
+    spacing_mm: Spacing { drive_to_screw: fixed, drive_to_stud: fixed, stud_to_screw: fixed },
   }
 
   expect extra_for(Job { ..job_for(["{3 * wanted}/{owned} mm"], [owned]), machine }) == wanted

@@ -229,7 +229,7 @@ fn row(thread: Thread, found: Setup?) -> List<Text> {
     + [distance_text(setup.span), setup.reverser?.name else ""]
 }
 
-// A train of two has no stud, so its gears are A and D.
+// A train of two has no gear on the stud, so its gears are A and D.
 fn gear_cells(train: Train) -> List<Text> {
   match train {
     :two(pair) => ["{pair.driver}", "-", "-", "{pair.driven}"]

@@ -121,7 +121,7 @@ pub spec fn fits_at(machine: Machine, train: Train, span: Int) -> Bool {
   }
 }
 
-pub spec fn runs_within(machine: Machine, pair: Pair, limits: Limits) -> Bool {
+spec fn runs_within(machine: Machine, pair: Pair, limits: Limits) -> Bool {
   distance = meshed(machine, pair)
   allows(limits, distance) and clears(machine, max(pair.driver, pair.driven), distance)
 }
@@ -146,15 +146,15 @@ pub proof fn fitting_trains_have_running_pairs(machine: Machine, train: Train, s
   require fits_at(machine, train, span)
 
   claim match train {
-    :two(pair) => runs_within(machine, pair, machine.spacing_mm.drive_to_screw)
+    :two(_) => machine.span_for(train) is not none
     :three(ends, idler) =>
       runs_first(machine, into_idler(ends, idler)) and runs_second(machine, from_idler(ends, idler))
     :four(first, second) => runs_first(machine, first) and runs_second(machine, second)
   }
 }
 
-// Whether there's a stud just for three or four gears, and it's where they mesh. These are the two
-// distances that `fits_at` judges.
+// Whether the stud has a setting just for three or four gears, and it's where they mesh. These are
+// the two distances that `fits_at` judges.
 pub spec fn is_stud_for(machine: Machine, train: Train, stud: Stud?) -> Bool {
   match train {
     :two(_) => stud is none
@@ -179,7 +179,7 @@ fn pairs_through(ends: Pair, idler: Teeth) -> (Pair, Pair) {
   (Pair { ..ends, driven: idler }, Pair { ..ends, driver: idler })
 }
 
-// Returns none for a train of two, which has no stud.
+// Returns none for a train of two, which has no gear on the stud.
 pub fn Machine.stud_for(self, train: Train) -> Stud? {
   claim is_stud_for(self, train, result)
 
@@ -209,7 +209,7 @@ fn Machine.room_for_both(self, pair: Pair) -> Distance {
 }
 
 // Whether the pair can run on two shafts with these limits, whatever is on the third.
-pub fn Machine.can_mesh(self, pair: Pair, limits: Limits) -> Bool {
+fn Machine.can_mesh(self, pair: Pair, limits: Limits) -> Bool {
   claim result == runs_within(self, pair, limits)
 
   distance = @center_distance(pair)
@@ -354,14 +354,31 @@ pub fn Machine.span_for(self, train: Train) -> Distance? {
   }
 
   match train {
-    :two(pair) => if @can_mesh(pair, @spacing_mm.drive_to_screw) {
-      @center_distance(pair)
-    } else {
-      none
-    }
+    :two(pair) => @span_for_two(pair)
     :three(ends, idler) => @span_for_three(ends, idler)
     :four(first, second) => @span_for_four(first, second)
   }
+}
+
+fn Machine.span_for_two(self, pair: Pair) -> Distance? {
+  if not @can_mesh(pair, @spacing_mm.drive_to_screw) { return none }
+
+  span = @center_distance(pair)
+  if @can_park_stud(pair, span) { span } else { none }
+}
+
+// The stud stays on the machine, so it needs a place even when it has no gear.
+fn Machine.can_park_stud(self, pair: Pair, span: Distance) -> Bool {
+  // No place is farther from either shaft than this one, so if it's too near, they all are.
+  Spacing { drive_to_stud, stud_to_screw, .. } = @spacing_mm
+  farthest = Stud {
+    from_drive: min(to_distance(drive_to_stud.max), to_distance(stud_to_screw.max) + span),
+    from_screw: min(to_distance(stud_to_screw.max), to_distance(drive_to_stud.max) + span),
+  }
+
+  farthest.from_drive >= max(to_distance(drive_to_stud.min), @room_for(pair.driver))
+    and farthest.from_screw >= max(to_distance(stud_to_screw.min), @room_for(pair.driven))
+    and farthest.from_drive + farthest.from_screw >= span
 }
 
 fn Machine.span_for_three(self, ends: Pair, idler: Teeth) -> Distance? {

@@ -22,6 +22,26 @@ test "a gear can be too small to keep its partner off its shaft" {
   expect fits(two(100, 16)) and not fits(two(100, 15))
 }
 
+fn with_stud(drive_to_stud: Limits, stud_to_screw: Limits) -> Machine {
+  Machine { ..lathe(), spacing_mm: Spacing { ..lathe().spacing_mm, drive_to_stud, stud_to_screw } }
+}
+
+test "two gears need a place for the empty stud, which may be right at a limit" {
+  // These mesh at 60 mm. The stud has to be 28 mm from the 40's center, and 48 from the 80's.
+  (by_40, by_80): ((Length, Length), (Length, Length)) =
+    each(((1, 28), (1, 90)), ((1, 90), (1, 48)), ((110, 200), (1, 50)), ((1, 30), (90, 200)))
+
+  near = Limits { min: by_40.0, max: by_40.1 }
+  far = Limits { min: by_80.0, max: by_80.1 }
+  expect with_stud(near, far).span_for(two(40, 80)) is not none
+  expect with_stud(far, near).span_for(two(80, 40)) is not none
+
+  less_near = Limits { ..near, max: near.max - 0.000001 }
+  less_far = Limits { ..far, max: far.max - 0.000001 }
+  expect with_stud(less_near, less_far).span_for(two(40, 80)) is none
+  expect with_stud(less_far, less_near).span_for(two(80, 40)) is none
+}
+
 test "a gear can be mounted only if its roots are wider than the shaft" {
   machine = Machine { ..lathe(), module_mm: 3, shaft_diameter_mm: 13.5 }
   expect machine.can_mount(8) and not machine.can_mount(each(1..8))

@@ -3,7 +3,7 @@
 import ./gears { Pair, Teeth, Train }
 import ./hands { Routes }
 import ./jobs { Job, TeethRange }
-import ./machine { Half, Idlers, Machine, runs_first, runs_second, runs_within }
+import ./machine { Half, Idlers, Machine, runs_first, runs_second }
 import ./pitch { Pitch }
 import ./threads { Thread }
 
@@ -17,7 +17,7 @@ pub data Meshes {
 
 // Whether the pair is listed in each place where it can mesh.
 spec fn lists(meshes: Meshes, pair: Pair, lathe: Machine) -> Bool {
-  (meshes.direct.has(pair) or not runs_within(lathe, pair, lathe.spacing_mm.drive_to_screw))
+  (meshes.direct.has(pair) or lathe.span_for(:two(pair)) is none)
     and (meshes.first.has(pair) or not runs_first(lathe, pair))
     and (meshes.second.has(pair) or not runs_second(lathe, pair))
     and if lathe.idlers_for(pair) is some(idlers) { meshes.ends.get(pair) == idlers }
@@ -29,7 +29,7 @@ fn Meshes.add(edit self, pair: Pair, lathe: Machine) {
     if lists(old self, other, lathe) { lists(self, other, lathe) }
   }
 
-  if lathe.can_mesh(pair, lathe.spacing_mm.drive_to_screw) { @direct.push(pair) }
+  if lathe.span_for(:two(pair)) is not none { @direct.push(pair) }
   if lathe.can_be_first(pair) { @first.push(pair) }
   if lathe.can_be_second(pair) { @second.push(pair) }
   if lathe.idlers_for(pair) is some(idlers) { @ends[pair] = idlers }
