@@ -26,7 +26,7 @@ Each of these holds for two, three and four gears.
 - A field that's `null` is refused, and isn't taken as left out.
 - Each thread has its own tolerance, and a thread without one has to be exact.
 - All three shafts pass through both planes of gears, and each gear has to clear the two shafts that it isn't on. With four gears, A and D are in different planes, so they may overlap. With three they're in one, so their tips have to be the clearance apart. Guards and covers aren't modeled.
-- A mesh has no play of its own, so any play is included in the spacing limits.
+- A mesh has no play of its own. Each `max` is taken to be a distance that the shafts really reach, so any play is included in `min`.
 - Of two setups that are as accurate, the one with fewer gears wins, then the one with fewer teeth in all, and then the one with the smaller A, B or C. An idler counts as a gear, and as B.
 - Of two extra gears that give as many threads, the one that cuts more of them exactly wins, and then the smaller.
 - A gear may be recommended if it's in the range, which is 18 to 200 teeth unless the job gives one, and is either another copy of one that's owned or wider across its roots than the shafts. It may serve in any place, including the idler's.
@@ -35,7 +35,7 @@ Each of these holds for two, three and four gears.
 - With three or four gears, the drive shaft and the lead screw are set as far apart as their limits and the gears allow.
 - A value that's exactly at a spacing limit, the clearance or the tolerance is accepted.
 - An error is printed to six places and rounded away from zero, so only an exact thread shows 0.
-- A gear has 1 to 65,535 teeth, and a pitch about 18 digits at most. Longer numbers, and fields that aren't known, are refused and never rounded or skipped.
+- A gear has 1 to 65,535 teeth, and a pitch about 18 digits at most. Longer numbers, and fields that aren't known, are refused and never rounded or skipped. So it's the engineer who rounds a module down to six places.
 - Threads are listed in the job's order, and two may have the same name.
 - The plate leaves out a row only if its thread is missing, or it would repeat an earlier row word for word. So a pitch that's missing for one thread still has a row if another thread's tolerance allows it.
 - With `direction` and a reverser, the plate's rows end with how to set it. A plate with no rows has no `Reverser` title, since there's nothing to set.

@@ -52,7 +52,11 @@ A job is a JSON file like [examples/lathe.json](examples/lathe.json). Lengths ar
 
 Whatever the range, a new size is recommended only if it's wider across the roots of its teeth than `shaft_diameter_mm`. That width is the module × (teeth − 2.5), and equal isn't enough. The strength of the rim and room for a keyway aren't checked. Gears that you own are taken as they are, so they're used whatever their roots, and another copy of one may be recommended if it's in the range.
 
-Gears mesh at exactly the module times half their teeth, with no allowance for play. So for shafts that can't move, give the distance less and plus the play that you allow. Equal limits only suit a module that's exact in six places. A diametral pitch of 18 is a module of 1.411111, at which 48 and 96 teeth mesh at 101.599992 mm, so shafts 4 inches apart need limits such as 101.599 and 101.601.
+Gears mesh at exactly the module times half their teeth, with no allowance for play. **Each `max` has to be a distance that the shafts really reach.** For shafts that can't move, give the true distance as `max`, and that less the play that you allow as `min`, since teeth can run loose but never tight. So shafts fixed 74 mm apart, with 0.5 of play, have limits of 73.5 and 74. A row that shows less than 74 then runs loose by the difference.
+
+If `max` is overstated, gears are checked at a distance that your machine can't reach. You may then be offered gears that mesh too tightly, lack their clearance or jam, and the program can't tell. With 74.5 given for those shafts and a clearance of 0.25, it would offer a 35 and a 60 with an idler, whose teeth overlap at 74.
+
+If your module isn't exact in six places, round it down, and allow a little play. A diametral pitch of 18 is a module of 1.411111, at which 48 and 96 teeth mesh at 101.599992 mm, so shafts fixed 4 inches apart need limits such as 101.599 and 101.6.
 
 Two gears, A and D, mesh directly and cut lead × A/D. With four, A drives B and C drives D, B and C turn together on a stud, and they cut lead × A/B × C/D.
 
@@ -127,6 +131,7 @@ An approximate row was within the tolerance of a thread in the job, and may not 
 - It's marked exact if, and only if, the ratios are equal as fractions.
 - At the distances on the chart, its gears mesh within the spacing limits and clear the shafts that they aren't on. With two gears, the empty stud has a place within its limits where it clears both.
 - It has an idler only if the machine takes one, and then A and D clear each other.
+- It keeps those clearances if the drive shaft and the lead screw stay at their `max`, as they do if they can't move. For the empty stud, that's so long as its limits reach both shafts there.
 - If the machine has a `direction`, it cuts the thread's hand, with any reverser set as it says.
 - The pitch that it cuts is the lead times the gears' ratio.
 - Its error is the error over the whole workpiece, and is within the thread's tolerance.
@@ -141,7 +146,7 @@ An approximate row was within the tolerance of a thread in the job, and may not 
 
 For both the chart and the plate, the proofs cover what's in each row. Printing the rows under the right titles is only tested.
 
-The proofs use the geometry in [NOTES.md](NOTES.md). They take that and the job's `stud_cuts` as given, and can't show that they're your machine's.
+The proofs use the geometry in [NOTES.md](NOTES.md). They take that and the job's module, limits and `stud_cuts` as given, and can't show that they're your machine's.
 
 ## What's only tested
 - That a thread gets its most accurate setup, that a missing thread has none, and that no other gear that may be recommended would give more. These are compared in two ways, both with metric and inch leads, pitches in all three units, with and without idlers and hands, and the extra gear's range both given and left out:

@@ -11,7 +11,8 @@ import ./pitch { Pitch }
 pub type Millimeters = Decimal(6)
 pub type Length = Millimeters where it > 0, "must be above 0"
 
-// How far apart the centers of two shafts can be set.
+// How far apart the centers of two shafts can be set. They really reach `max`. If they can't move,
+// `min` is that less the play.
 pub data Limits { min: Length, max: Length } where min <= max, "has a min that's above its max"
 
 pub data Spacing { drive_to_screw: Limits, drive_to_stud: Limits, stud_to_screw: Limits }
@@ -150,6 +151,27 @@ pub proof fn fitting_trains_have_running_pairs(machine: Machine, train: Train, s
     :three(ends, idler) =>
       runs_first(machine, into_idler(ends, idler)) and runs_second(machine, from_idler(ends, idler))
     :four(first, second) => runs_first(machine, first) and runs_second(machine, second)
+  }
+}
+
+// The harm: shafts that can't move stay at their `max`, so a train that fits has to keep its
+// clearances there too.
+pub proof fn fixed_shafts_keep_clear(machine: Machine, train: Train, span: Int, fixed: Distance) {
+  require fits_at(machine, train, span), fixed == 2 * machine.spacing_mm.drive_to_screw.max.units
+
+  claim match train {
+    :two(pair) => clears(machine, max(pair.driver, pair.driven), fixed)
+    :three(ends, _) => clears(machine, max(ends.driver, ends.driven), fixed)
+      and gap_between(machine, ends, fixed) >= 2 * machine.clearance_mm.units
+    :four(first, second) => clears(machine, max(first.driver, second.driven), fixed)
+  }
+
+  // A stud that's on such a machine at all can reach both shafts.
+  claim if train is :two(pair) {
+    Spacing { drive_to_stud, stud_to_screw, .. } = machine.spacing_mm
+    if fixed <= 2 * (drive_to_stud.max.units + stud_to_screw.max.units) {
+      is_out_of_the_way(machine, machine.farthest_stud(fixed), pair, fixed)
+    }
   }
 }
 
@@ -369,16 +391,21 @@ fn Machine.span_for_two(self, pair: Pair) -> Distance? {
 
 // The stud stays on the machine, so it needs a place even when it has no gear.
 fn Machine.can_park_stud(self, pair: Pair, span: Distance) -> Bool {
-  // No place is farther from either shaft than this one, so if it's too near, they all are.
   Spacing { drive_to_stud, stud_to_screw, .. } = @spacing_mm
-  farthest = Stud {
-    from_drive: min(to_distance(drive_to_stud.max), to_distance(stud_to_screw.max) + span),
-    from_screw: min(to_distance(stud_to_screw.max), to_distance(drive_to_stud.max) + span),
-  }
-
+  farthest = @farthest_stud(span)
   farthest.from_drive >= max(to_distance(drive_to_stud.min), @room_for(pair.driver))
     and farthest.from_screw >= max(to_distance(stud_to_screw.min), @room_for(pair.driven))
     and farthest.from_drive + farthest.from_screw >= span
+}
+
+// No place for the stud is farther from either shaft, so if this one is too near, they all are.
+fn Machine.farthest_stud(self, span: Distance) -> Stud {
+  from_drive = to_distance(@spacing_mm.drive_to_stud.max)
+  from_screw = to_distance(@spacing_mm.stud_to_screw.max)
+  Stud {
+    from_drive: min(from_drive, from_screw + span),
+    from_screw: min(from_screw, from_drive + span),
+  }
 }
 
 fn Machine.span_for_three(self, ends: Pair, idler: Teeth) -> Distance? {

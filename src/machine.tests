@@ -11,7 +11,7 @@ test "two gears mesh only within the limits, which count as inside" {
 test "with a rounded module, shafts that can't move need a little play" {
   // At a diametral pitch of 18, these gears mesh at 4 inches.
   (min, max, is_enough): (Length, Length, Bool) =
-    each((101.6, 101.6, false), (101.599, 101.601, true))
+    each((101.6, 101.6, false), (101.599, 101.6, true))
   spacing_mm = Spacing { ..lathe().spacing_mm, drive_to_screw: Limits { min, max } }
   machine = Machine { ..lathe(), module_mm: 1.411111, spacing_mm }
   expect (machine.span_for(two(48, 96)) is not none) == is_enough

@@ -633,3 +633,22 @@ test "the empty stud's place has to make a triangle with the shafts, which may b
     1 thread is missing. No single extra gear of 18 to 200 teeth would help.
     """)
 }
+
+test "on fixed shafts, two gears may run loose, and the ends of three never overlap" {
+  threads: List<Str> = [
+    `{ "name": "M12", "pitch": "1.75 mm", "length_mm": 80 }`,
+    `{ "name": "M36", "pitch": "4 mm", "length_mm": 100 }`,
+  ]
+
+  // The shafts are 74 mm apart, where a 35 and a 60 with an idler would overlap.
+  source = example_with([20, 25, 30, 35, 40, 42, 56, 60], threads)
+    .replace(`"clearance_mm": 2`, `"clearance_mm": 0.25, "idler": true`)
+  expect run_on(with_limits(source, "drive_to_screw", 73.5, 74)) == 0
+  expect Stdout.out.contains("""
+    Thread  Pitch    Length  Match   A   B   C   D      Cuts  Error  Drive-stud  Stud-screw  Drive-screw
+    M12     1.75 mm      80  exact  20  40  35  30  1.750000      0          45       48.75           74
+    M36     4 mm        100  exact  56   -   -  42  4.000000      0           -           -         73.5
+
+    No thread is missing, so no extra gear is needed.
+    """)
+}
