@@ -652,3 +652,18 @@ test "on fixed shafts, two gears may run loose, and the ends of three never over
     No thread is missing, so no extra gear is needed.
     """)
 }
+
+const set_apart =
+  "With gears on the stud, set A and D as far apart as the machine and the gears allow.\n"
+
+test "a plate says how far apart to set A and D, unless their limits are equal" {
+  // These gears mesh from 85 to 110 mm, but the 127 is too near the lead screw below 104.75.
+  source = example.replace("65, 80", "65, 80, 127")
+  expect plate_of(with_limits(source, "drive_to_screw", each(85, 109.999999), 110)) == 0
+  expect Stdout.out.contains("\n8 tpi    exact        127  40  20  60")
+  expect Stdout.out.contains("so set the reverser to suit.\n" + set_apart)
+
+  Stdout.out.clear()
+  expect plate_of(with_limits(source, "drive_to_screw", 110, 110)) == 0
+  expect not Stdout.out.contains(set_apart)
+}
