@@ -175,6 +175,18 @@ pub proof fn fixed_shafts_keep_clear(machine: Machine, train: Train, span: Int, 
   }
 }
 
+// The harm: an operator who sets the shafts as far apart as the limits and the gears allow, as the
+// plate says to, needs no distance from the chart.
+pub proof fn widest_span_fits(machine: Machine, train: Train, span: Int, stud: Stud) {
+  require fits_at(machine, train, span), is_stud_for(machine, train, stud)
+
+  claim fits_at(
+    machine,
+    train,
+    min(2 * machine.spacing_mm.drive_to_screw.max.units, stud.from_drive + stud.from_screw),
+  )
+}
+
 // Whether the stud has a setting just for three or four gears, and it's where they mesh. These are
 // the two distances that `fits_at` judges.
 pub spec fn is_stud_for(machine: Machine, train: Train, stud: Stud?) -> Bool {

@@ -71,32 +71,35 @@ fn has_room_for_stud(lathe: Machine, train: [Teeth], span: F64) -> Bool {
   )
 }
 
+fn meshed(lathe: Machine, pair: [Teeth]) -> F64 { F64(lathe.module_mm) * F64(pair.sum()) / 2 }
+
+// How far apart the drive shaft and the lead screw can be set with three or four gears in mesh.
+pub fn meshing_spans(lathe: Machine, train: [Teeth]) -> List<F64> {
+  (first, second) = (meshed(lathe, train[..2]), meshed(lathe, train.last_items(2)))
+  settings(lathe.spacing_mm.drive_to_screw)
+    .filter(span => (first - second).abs() <= span <= first + second)
+}
+
+pub fn is_clear_at(lathe: Machine, train: [Teeth], span: F64) -> Bool {
+  (first, second) = (meshed(lathe, train[..2]), meshed(lathe, train.last_items(2)))
+  shafts: List<Int> = if train.size == 3 { [0, 1, 2] } else { [0, 1, 1, 2] }
+  apart: List<List<F64>> = [[0.0, first, span], [first, 0.0, second], [span, second, 0.0]]
+  is_clear(lathe, train, shafts, apart) and not ends_jam(lathe, train, span)
+}
+
 fn fits(lathe: Machine, train: [Teeth]) -> Bool {
   spacing = lathe.spacing_mm
-  first = F64(lathe.module_mm) * F64(train[0] + train[1]) / 2
+  first = meshed(lathe, train[..2])
   if train.size == 2 {
     return is_within(spacing.drive_to_screw, first)
       and is_clear(lathe, train, [0, 1], [[0.0, first], [first, 0.0]])
       and has_room_for_stud(lathe, train, first)
   }
 
-  second = F64(lathe.module_mm) * F64(train.last_items(2).sum()) / 2
-  if not is_within(spacing.drive_to_stud, first) { return false }
-  if not is_within(spacing.stud_to_screw, second) { return false }
-
-  shafts: List<Int> = if train.size == 3 { [0, 1, 2] } else { [0, 1, 1, 2] }
-  var span = F64(spacing.drive_to_screw.min)
-  while span <= F64(spacing.drive_to_screw.max) {
-    apart: List<List<F64>> = [[0.0, first, span], [first, 0.0, second], [span, second, 0.0]]
-    is_triangle = (first - second).abs() <= span <= first + second
-    if is_triangle and is_clear(lathe, train, shafts, apart) and not ends_jam(lathe, train, span) {
-      return true
-    }
-
-    span += 0.25
-  }
-
-  false
+  second = meshed(lathe, train.last_items(2))
+  is_within(spacing.drive_to_stud, first)
+    and is_within(spacing.stud_to_screw, second)
+    and meshing_spans(lathe, train).any(span => is_clear_at(lathe, train, span))
 }
 
 fn cuts_its_hand(lathe: Machine, train: [Teeth], thread: Thread) -> Bool {
