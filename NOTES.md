@@ -1,7 +1,7 @@
 # Notes
 
 ## Open questions about the spec
-None.
+- Should the plate say to move the empty stud clear of two gears? Such a row fits only once that's done, and the stud may be in the way where the last setup left it. The ticket gives the plate's exact words, and asks for this only in README.md, so that's where it is. Rule 12 takes it that the operator knows.
 
 ## Rules that must always hold
 1. No setup uses more copies of a gear than I own.
@@ -15,6 +15,7 @@ None.
 9. Every thread that my own gears can cut has a row on the plate, with the same gears as on the chart.
 10. The plate shows no setup that the chart's first table doesn't.
 11. I'm never offered gears that lack the clearance from any of my three shafts, including the stud when only two gears are used.
+12. If each `max` is a distance that my shafts really reach, and I set the machine as the plate says, the gears fit.
 
 Each of these holds for two, three and four gears.
 

@@ -107,6 +107,7 @@ Pitch    Match         A   B   C   D
 
 A is on the drive shaft, B and C are on the stud, and D is on the lead screw.
 Two gears turn the screw the other way from four, so set the reverser to suit.
+With gears on the stud, set A and D as far apart as the machine and the gears allow.
 ```
 
 It has the setups of the chart's first table, in the job's order, with no names, lengths, errors or distances. A row that would repeat an earlier one word for word is left out, so `10 tpi` and `0.1 in` both stay. Missing threads are left off without a word, and no extra gear is looked for. If no row is left, the titles stand alone. The exit codes are the chart's.
@@ -120,7 +121,9 @@ Pitch   Hand   Match   A   B  C   D  Reverser
 1.5 mm  right  exact  40   -  -  80  reverse
 ```
 
-An approximate row was within the tolerance of a thread in the job, and may not be for a longer workpiece. If the drive shaft and the lead screw can move, three or four gears were checked with those two as far apart as their limits and the gears allow.
+An approximate row was within the tolerance of a thread in the job, and may not be for a longer workpiece.
+
+Three or four gears may collide if the drive shaft and the lead screw are set closer than they need be. So whenever the `min` of `drive_to_screw` is below its `max`, the plate says to set them as far apart as they'll go. It doesn't say to move the empty stud clear of two gears, so tell your operators.
 
 ## What's proved
 **Pitches.** A pitch in mm, inches or tpi is read as exactly the fraction that was written, with 25.4 mm to the inch. Every pitch above 0 that's written as above is accepted, unless it has too many digits.
@@ -142,7 +145,7 @@ An approximate row was within the tolerance of a thread in the job, and may not 
 
 **The chart's rows.** Each row shows its own thread and that thread's setup, with each value in its column. Lengths and distances are shown exactly, the pitch that's cut is rounded to the nearest millionth, and the error has its sign and is rounded away from zero. If the machine has a `direction`, the gears and the reverser's setting in a row cut the hand that's in that row, in both tables.
 
-**The plate's rows.** Every thread that has a setup in the chart's first table has a row on the plate, with the same pitch, match and gears. Every row on the plate is a copy of one of those, and no two are the same. If the machine has a `direction`, the gears and the reverser's setting in a row cut the hand that's in that row. A row is proved to fit only at the chart's distances, and to be within tolerance only over its thread's length. The plate shows neither.
+**The plate's rows.** Every thread that has a setup in the chart's first table has a row on the plate, with the same pitch, match and gears. Every row on the plate is a copy of one of those, and no two are the same. If the machine has a `direction`, the gears and the reverser's setting in a row cut the hand that's in that row. Three or four gears fit with A and D as far apart as the limits and the gears allow. That the plate says to set them so is only tested. A row is proved to be within tolerance only over its thread's length, which the plate doesn't show.
 
 For both the chart and the plate, the proofs cover what's in each row. Printing the rows under the right titles is only tested.
 
@@ -155,5 +158,5 @@ The proofs use the geometry in [NOTES.md](NOTES.md). They take that and the job'
 - That the search ends in good time with 101 gears on a cramped machine, with idlers and hands on fixed shafts, and with the default range at limits of 10 m and 100 m.
 - Reading the rest of the job from JSON: its gears, lengths, limits and tolerances, `idler`, `direction` and `hand`, the default range, and which pitch goes where.
 - Turning the rows into the printed page: the table's titles and layout, and the sentences around it, including the one that names the extra gear.
-- The order of the plate's rows and columns, its layout and its legend. Whole plates are compared with the second implementation's, on 40 seeded jobs that mix idlers, hands and repeated threads, and on one of 101 gears.
+- The order of the plate's rows and columns, its layout and its legend. Whole plates are compared with the second implementation's, on 40 seeded jobs that mix idlers, hands and repeated threads, and on one of 101 gears. On generated jobs, three or four gears are tried at each distance that the plate's words allow.
 - The exit codes.

@@ -407,6 +407,7 @@ test "a plate has the threads that can be cut, and no extra gear is looked for" 
 
     A is on the drive shaft, B and C are on the stud, and D is on the lead screw.
     Two gears turn the screw the other way from four, so set the reverser to suit.
+    With gears on the stud, set A and D as far apart as the machine and the gears allow.
 
     """
 
@@ -488,6 +489,7 @@ test "a plate shows each hand that can be cut" {
 
     A is on the drive shaft, B and C are on the stud, and D is on the lead screw.
     B without C is an idler, which meshes with both A and D.
+    With gears on the stud, set A and D as far apart as the machine and the gears allow.
 
     """
 }
@@ -507,6 +509,7 @@ test "with a reverser, each of a plate's rows says how to set it" {
 
     A is on the drive shaft, B and C are on the stud, and D is on the lead screw.
     B without C is an idler, which meshes with both A and D.
+    With gears on the stud, set A and D as far apart as the machine and the gears allow.
 
     """
 }
@@ -531,6 +534,7 @@ test "if every thread is missing, a plate's titles stand alone" {
 
     A is on the drive shaft, B and C are on the stud, and D is on the lead screw.
     Two gears turn the screw the other way from four, so set the reverser to suit.
+    With gears on the stud, set A and D as far apart as the machine and the gears allow.
 
     """
 }

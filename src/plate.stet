@@ -29,7 +29,18 @@ spec fn are_enough(columns: [Column], plan: Plan) -> Bool {
 pub fn render_plate(plan: Plan) -> Text {
   heading = "Change gears for a lead of {plan.job.machine.lead}\n"
   columns = plate_columns(plan)
-  [heading, lay_out(columns, plate_rows(plan, columns)), legend(plan.job.machine)].join("\n")
+  [heading, lay_out(columns, plate_rows(plan, columns)), plate_legend(plan.job.machine)].join("\n")
+}
+
+fn plate_legend(lathe: Machine) -> Text {
+  var text = legend(lathe)
+  if lathe.spacing_mm.drive_to_screw.min < lathe.spacing_mm.drive_to_screw.max {
+    text.add(
+      "With gears on the stud, set A and D as far apart as the machine and the gears allow.\n"
+    )
+  }
+
+  text
 }
 
 fn plate_columns(plan: Plan) -> List<Column> {

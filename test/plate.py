@@ -19,7 +19,7 @@ def checked_table(job):
         for options in (["--plate"], [])
     )
     legend = chart.split("\n\n")[-1].splitlines()
-    expected = "\n".join(Reference(source).plate() + legend[:-1]) + "\n"
+    expected = "\n".join(Reference(source).plate(legend[:-1])) + "\n"
     assert plate == expected, f"printed:\n{plate}\nexpected:\n{expected}\njob: {source}"
     return [line.split() for line in plate.split("\n\n")[1].splitlines()]
 

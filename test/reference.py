@@ -199,8 +199,8 @@ class Reference:
         lines.append(f"{summary} Add {gear} to make {len(gained)} possible:")
         return lines + [self.row(*setup) for setup in gained]
 
-    def plate(self):
-        """Returns the plate's lines as they're printed, up to its legend."""
+    def plate(self, legend):
+        """Returns the plate's lines as they're printed, given those that it shares with the chart's legend."""
         rows = []
         for thread in self.threads:
             if train := self.best_owned(thread):
@@ -224,7 +224,10 @@ class Reference:
             columns.append([pad(cell, max(map(len, cells))) for cell in cells])
 
         table = ["  ".join(cells).rstrip() for cells in zip(*columns)]
-        return [f"Change gears for a lead of {self.machine['lead']}", "", *table, ""]
+        lines = [f"Change gears for a lead of {self.machine['lead']}", "", *table, "", *legend]
+        if len(set(self.spacing["drive_to_screw"])) > 1:
+            lines.append("With gears on the stud, set A and D as far apart as the machine and the gears allow.")
+        return lines
 
 
 def checked_chart(job, timeout=None):
