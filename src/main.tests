@@ -671,3 +671,53 @@ test "a plate says how far apart to set A and D, unless their limits are equal" 
   expect plate_of(with_limits(source, "drive_to_screw", 110, 110)) == 0
   expect not Stdout.out.contains(set_apart)
 }
+
+test "a plate with an approximate row gives each row's error over 100 mm" {
+  expect plate_of(example.replace("65, 80", "65, 80, 127")) == 0
+  expect Stdout.out == """
+    Change gears for a lead of 3 mm
+
+    Pitch    Match          A   B   C   D      Error
+    1 mm     exact         20  40  30  45          0
+    1.5 mm   exact         40   -   -  80          0
+    1.75 mm  exact         20  40  35  30          0
+    13 tpi   approximate   65  40  20  50  -0.196851
+    8 tpi    exact        127  40  20  60          0
+    0.1 in   exact        127  50  20  60          0
+
+    A is on the drive shaft, B and C are on the stud, and D is on the lead screw.
+    Two gears turn the screw the other way from four, so set the reverser to suit.
+    With gears on the stud, set A and D as far apart as the machine and the gears allow.
+    Error is in mm for each 100 mm of thread, and + means too long.
+
+    """
+}
+
+test "a plate's error comes before the reverser, and is the same for a thread of any length" {
+  threads: List<Text> = [
+    `{ "name": "M6", "pitch": "1 mm", "length_mm": 30 }`,
+    `{ "name": "1/2 UNC", "pitch": "13 tpi", "length_mm": 25, "tolerance_mm": 0.05 }`,
+    `{ "name": "Long 1/2 UNC", "pitch": "13 tpi", "length_mm": 300, "tolerance_mm": 0.6 }`,
+    `{ "name": "1/2 UNC LH", "pitch": "13 tpi", "length_mm": 40, "tolerance_mm": 0.1, "hand": "left" }`,
+    `{ "name": "3/8 UNC", "pitch": "16 tpi", "length_mm": 20, "tolerance_mm": 0.1 }`,
+    `{ "name": "5/8 UNC", "pitch": "11 tpi", "length_mm": 20, "tolerance_mm": 0.1 }`,
+  ]
+
+  fields = `"idler": true, "direction": { "stud_cuts": "right", "reverser": true }`
+  expect plate_of(with_limits(handed_job(fields, threads), "drive_to_screw", 90, 90)) == 0
+  expect Stdout.out == """
+    Change gears for a lead of 3 mm
+
+    Pitch   Hand   Match         A   B   C   D      Error  Reverser
+    1 mm    right  exact        20  40   -  60          0  forward
+    13 tpi  right  approximate  65  40  20  50  -0.196851  forward
+    13 tpi  left   approximate  65  40  20  50  -0.196851  reverse
+    16 tpi  right  approximate  25  65  55  40  -0.060570  forward
+    11 tpi  right  approximate  40  20  25  65  -0.060570  forward
+
+    A is on the drive shaft, B and C are on the stud, and D is on the lead screw.
+    B without C is an idler, which meshes with both A and D.
+    Error is in mm for each 100 mm of thread, and + means too long.
+
+    """
+}
