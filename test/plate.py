@@ -42,7 +42,11 @@ for seed in range(int(sys.argv[1]) if sys.argv[1:] else 40):
     job["threads"] += [thread | {"name": "again", "tolerance_mm": 0} for thread in rng.sample(job["threads"], 5)]
     rng.shuffle(job["threads"])
     titles, *rows = checked_table(job)
-    seen.add((titles[1], titles[-1]) if rows else "no rows")
+    seen.add(" ".join(titles).replace("A B C D", "gears") if rows else "no rows")
 
 # Jobs in which nothing could be cut would agree too.
-assert seen == {("Match", "D"), ("Hand", "D"), ("Hand", "Reverser"), "no rows"}, seen
+assert seen == {"no rows"} | {
+    f"Pitch {hand}Match gears{error}{reverser}"
+    for hand, reverser in (("", ""), ("Hand ", ""), ("Hand ", " Reverser"))
+    for error in ("", " Error")
+}, seen

@@ -32,6 +32,10 @@ def six_places(millionths):
     return f"{millionths // 10**6}.{millionths % 10**6:06}"
 
 
+def signed(error):
+    return f"{'+' if error > 0 else '-'}{six_places(ceil(abs(error) * 10**6))}" if error else "0"
+
+
 class Products:
     """Groups of gears, in order of the product of their teeth."""
 
@@ -177,7 +181,7 @@ class Reference:
         return " ".join(map(str, [
             wanted, "approximate" if error else "exact", a, *[*on_stud, "-", "-"][:2], d,
             six_places(floor(self.cut(train) * 10**6 + Fraction(1, 2))),
-            f"{'+' if error > 0 else '-'}{six_places(ceil(abs(error) * 10**6))}" if error else 0,
+            signed(error),
             *(decimal(apart[name]) if name in apart else "-" for name in DISTANCES),
             *([self.reverser(thread, train)] if self.direction and self.direction["reverser"] else []),
         ]))
@@ -209,24 +213,29 @@ class Reference:
                 row = {
                     "Pitch": thread["pitch"], "Hand": thread.get("hand", "right"),
                     "Match": "approximate" if self.error(thread, train) else "exact", "A": a, "B": b, "C": c, "D": d,
+                    "Error": signed(self.error(thread | {"length_mm": 100}, train)),
                     "Reverser": self.direction and self.reverser(thread, train),
                 }
                 if row not in rows:
                     rows.append(row)
 
         titles = ["Pitch", *(["Hand"] if self.direction else []), "Match", "A", "B", "C", "D"]
+        if any(row["Match"] == "approximate" for row in rows):
+            titles.append("Error")
         if rows and self.direction and self.direction["reverser"]:
             titles.append("Reverser")
         columns = []
         for title in titles:
             cells = [title, *(row[title] for row in rows)]
-            pad = str.rjust if title in ("A", "B", "C", "D") else str.ljust
+            pad = str.rjust if title in ("A", "B", "C", "D", "Error") else str.ljust
             columns.append([pad(cell, max(map(len, cells))) for cell in cells])
 
         table = ["  ".join(cells).rstrip() for cells in zip(*columns)]
         lines = [f"Change gears for a lead of {self.machine['lead']}", "", *table, "", *legend]
         if len(set(self.spacing["drive_to_screw"])) > 1:
             lines.append("With gears on the stud, set A and D as far apart as the machine and the gears allow.")
+        if "Error" in titles:
+            lines.append("Error is in mm for each 100 mm of thread, and + means too long.")
         return lines
 
 
