@@ -16,6 +16,7 @@
 10. The plate shows no setup that the chart's first table doesn't.
 11. I'm never offered gears that lack the clearance from any of my three shafts, including the stud when only two gears are used.
 12. If each `max` is a distance that my shafts really reach, and I set the machine as the plate says, the gears fit.
+13. The plate's error is the true error of that row's gears over 100 mm.
 
 Each of these holds for two, three and four gears.
 

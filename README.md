@@ -99,18 +99,19 @@ Lengths are in mm. Error is over the whole length, and + means too long.
 ```
 Change gears for a lead of 3 mm
 
-Pitch    Match         A   B   C   D
-1 mm     exact        20  40  30  45
-1.5 mm   exact        40   -   -  80
-1.75 mm  exact        20  40  35  30
-13 tpi   approximate  65  40  20  50
+Pitch    Match         A   B   C   D      Error
+1 mm     exact        20  40  30  45          0
+1.5 mm   exact        40   -   -  80          0
+1.75 mm  exact        20  40  35  30          0
+13 tpi   approximate  65  40  20  50  -0.196851
 
 A is on the drive shaft, B and C are on the stud, and D is on the lead screw.
 Two gears turn the screw the other way from four, so set the reverser to suit.
 With gears on the stud, set A and D as far apart as the machine and the gears allow.
+Error is in mm for each 100 mm of thread, and + means too long.
 ```
 
-It has the setups of the chart's first table, in the job's order, with no names, lengths, errors or distances. A row that would repeat an earlier one word for word is left out, so `10 tpi` and `0.1 in` both stay. Missing threads are left off without a word, and no extra gear is looked for. If no row is left, the titles stand alone. The exit codes are the chart's.
+It has the setups of the chart's first table, in the job's order, with no names, lengths or distances. A row that would repeat an earlier one word for word is left out, so `10 tpi` and `0.1 in` both stay. Missing threads are left off without a word, and no extra gear is looked for. If no row is left, the titles stand alone. The exit codes are the chart's.
 
 With `direction`, `Hand` follows `Pitch`. If the machine has a reverser too, each row ends with how to set it, since the same gears then cut either hand. These are the rows for [examples/idler_and_hands.json](examples/idler_and_hands.json):
 
@@ -121,7 +122,7 @@ Pitch   Hand   Match   A   B  C   D  Reverser
 1.5 mm  right  exact  40   -  -  80  reverse
 ```
 
-An approximate row was within the tolerance of a thread in the job, and may not be for a longer workpiece.
+If any row is approximate, `Error` follows `D`, and the plate's last line explains it. It's the error over 100 mm, whatever the thread's length, signed and rounded as on the chart. An approximate row was within the tolerance of a thread in the job, and may not be for a longer workpiece: the 13 tpi row above cuts a 300 mm screw 0.59 mm short.
 
 Three or four gears may collide if the drive shaft and the lead screw are set closer than they need be. So whenever the `min` of `drive_to_screw` is below its `max`, the plate says to set them as far apart as they'll go. It doesn't say to move the empty stud clear of two gears, so tell your operators.
 

@@ -27,6 +27,7 @@ table Column     | title: Str    | align: unicode.Align {
   drive_to_stud  | "Drive-stud"  | :right
   stud_to_screw  | "Stud-screw"  | :right
   drive_to_screw | "Drive-screw" | :right
+  error_in_100   | "Error"       | :right  // only on the plate
   reverser       | "Reverser"    | :left
 }
 
@@ -180,7 +181,8 @@ fn rows(plan: Plan, with_missing: Bool = true) -> List<List<Text>> {
 }
 
 fn tabulate(body: [List<Text>], lathe: Machine) -> Text {
-  columns = Column.all.filter(column => column.is_printed(lathe.direction))
+  columns =
+    Column.all.filter(column => column is not :error_in_100 and column.is_printed(lathe.direction))
   lay_out(columns, body.map(cells => cells_under(columns, cells)))
 }
 
@@ -212,7 +214,9 @@ fn Column.is_printed(self, direction: Direction?) -> Bool {
 
 fn row(thread: Thread, found: Setup?) -> List<Text> {
   proved require if found is some(setup) {
-    setup.cut.pitch.denominator.value() > 0 and setup.cut.error.denominator.value() > 0
+    setup.cut.pitch.denominator.value() > 0
+      and setup.cut.error.denominator.value() > 0
+      and setup.cut.error_in_100.denominator.value() > 0
   }
 
   claim shows(result, thread, found)
@@ -226,7 +230,7 @@ fn row(thread: Thread, found: Setup?) -> List<Text> {
     + gear_cells(setup.train)
     + [rounded_text(setup.cut.pitch, :half_up), error_text(setup.cut.error)]
     + stud_cells(setup.stud)
-    + [distance_text(setup.span), setup.reverser?.name else ""]
+    + [distance_text(setup.span), error_text(setup.cut.error_in_100), setup.reverser?.name else ""]
 }
 
 // A train of two has no gear on the stud, so its gears are A and D.

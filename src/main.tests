@@ -399,15 +399,16 @@ test "a plate has the threads that can be cut, and no extra gear is looked for" 
   expect Stdout.out == """
     Change gears for a lead of 3 mm
 
-    Pitch    Match         A   B   C   D
-    1 mm     exact        20  40  30  45
-    1.5 mm   exact        40   -   -  80
-    1.75 mm  exact        20  40  35  30
-    13 tpi   approximate  65  40  20  50
+    Pitch    Match         A   B   C   D      Error
+    1 mm     exact        20  40  30  45          0
+    1.5 mm   exact        40   -   -  80          0
+    1.75 mm  exact        20  40  35  30          0
+    13 tpi   approximate  65  40  20  50  -0.196851
 
     A is on the drive shaft, B and C are on the stud, and D is on the lead screw.
     Two gears turn the screw the other way from four, so set the reverser to suit.
     With gears on the stud, set A and D as far apart as the machine and the gears allow.
+    Error is in mm for each 100 mm of thread, and + means too long.
 
     """
 
@@ -434,15 +435,16 @@ test "a plate explains an idler" {
   expect Stdout.out == """
     Change gears for a lead of 16 tpi
 
-    Pitch    Match         A   B   C   D
-    13 tpi   exact        80  20   -  65
-    19 tpi   exact        40  50  60  57
-    1.25 mm  approximate  35  40  45  50
-    20 tpi   exact        40  35   -  50
+    Pitch    Match         A   B   C   D      Error
+    13 tpi   exact        80  20   -  65          0
+    19 tpi   exact        40  50  60  57          0
+    1.25 mm  approximate  35  40  45  50  +0.012500
+    20 tpi   exact        40  35   -  50          0
 
     A is on the drive shaft, B and C are on the stud, and D is on the lead screw.
     B without C is an idler, which meshes with both A and D.
     Two gears turn the screw the other way from three or four, so set the reverser to suit.
+    Error is in mm for each 100 mm of thread, and + means too long.
 
     """
 }
@@ -462,15 +464,16 @@ test "a plate leaves out a row only if it repeats an earlier one word for word" 
   expect Stdout.out == """
     Change gears for a lead of 16 tpi
 
-    Pitch   Match         A   B   C   D
-    20 tpi  exact        40  35   -  50
-    10 tpi  exact        80  20   -  50
-    0.1 in  exact        80  20   -  50
-    1.5 mm  approximate  40  50  65  55
+    Pitch   Match         A   B   C   D      Error
+    20 tpi  exact        40  35   -  50          0
+    10 tpi  exact        80  20   -  50          0
+    0.1 in  exact        80  20   -  50          0
+    1.5 mm  approximate  40  50  65  55  +0.060607
 
     A is on the drive shaft, B and C are on the stud, and D is on the lead screw.
     B without C is an idler, which meshes with both A and D.
     Two gears turn the screw the other way from three or four, so set the reverser to suit.
+    Error is in mm for each 100 mm of thread, and + means too long.
 
     """
 }
@@ -500,16 +503,17 @@ test "with a reverser, each of a plate's rows says how to set it" {
   expect Stdout.out == """
     Change gears for a lead of 3 mm
 
-    Pitch   Hand   Match         A   B   C   D  Reverser
-    1 mm    right  exact        20  40   -  60  forward
-    1 mm    left   exact        20  40   -  60  reverse
-    1.5 mm  right  exact        40   -   -  80  reverse
-    1.5 mm  left   exact        40   -   -  80  forward
-    13 tpi  right  approximate  65  40  20  50  forward
+    Pitch   Hand   Match         A   B   C   D      Error  Reverser
+    1 mm    right  exact        20  40   -  60          0  forward
+    1 mm    left   exact        20  40   -  60          0  reverse
+    1.5 mm  right  exact        40   -   -  80          0  reverse
+    1.5 mm  left   exact        40   -   -  80          0  forward
+    13 tpi  right  approximate  65  40  20  50  -0.196851  forward
 
     A is on the drive shaft, B and C are on the stud, and D is on the lead screw.
     B without C is an idler, which meshes with both A and D.
     With gears on the stud, set A and D as far apart as the machine and the gears allow.
+    Error is in mm for each 100 mm of thread, and + means too long.
 
     """
 }

@@ -1,4 +1,4 @@
-// The plate for the gear cover, which is a few columns of the chart's first table.
+// The plate for the gear cover, which is a few columns of the rows for the chart's first table.
 part of chart
 
 // Whether the plate's row has what the chart's has, under each of the plate's columns.
@@ -29,15 +29,23 @@ spec fn are_enough(columns: [Column], plan: Plan) -> Bool {
 pub fn render_plate(plan: Plan) -> Text {
   heading = "Change gears for a lead of {plan.job.machine.lead}\n"
   columns = plate_columns(plan)
-  [heading, lay_out(columns, plate_rows(plan, columns)), plate_legend(plan.job.machine)].join("\n")
+  [
+    heading,
+    lay_out(columns, plate_rows(plan, columns)),
+    plate_legend(plan.job.machine, columns),
+  ].join("\n")
 }
 
-fn plate_legend(lathe: Machine) -> Text {
+fn plate_legend(lathe: Machine, columns: [Column]) -> Text {
   var text = legend(lathe)
   if lathe.spacing_mm.drive_to_screw.min < lathe.spacing_mm.drive_to_screw.max {
     text.add(
       "With gears on the stud, set A and D as far apart as the machine and the gears allow.\n"
     )
+  }
+
+  if columns.has(:error_in_100) {
+    text.add("Error is in mm for each 100 mm of thread, and + means too long.\n")
   }
 
   text
@@ -47,6 +55,7 @@ fn plate_columns(plan: Plan) -> List<Column> {
   claim are_enough(result, plan)
 
   var wanted: List<Column> = [:pitch, :hand, :accuracy, :a, :b, :c, :d]
+  if plan.setups.any(setup => setup?.cut.accuracy == :approximate) { wanted.push(:error_in_100) }
 
   // With a reverser, the same gears cut either hand, so a row has to say how to set it.
   if plan.possible_count() > 0 { wanted.push(:reverser) }

@@ -33,6 +33,7 @@ pub data Cut {
   accuracy: Accuracy,
   pitch: Fraction,
   error: Fraction,  // how far the last turn is from where it should be, positive if it's too far
+  error_in_100: Fraction,  // the same over 100 mm, whatever the thread's length
 }
 
 spec fn drivers(train: Train) -> Int {
@@ -118,6 +119,7 @@ pub fn Thread.cut_with(self, lead: Pitch, train: Train) -> Cut? {
     accuracy: if difference.is_zero() { :exact } else { :approximate },
     pitch: cut_pitch,
     error: Fraction { numerator: drift, denominator: wanted.mul_int(Millimeters(1).units) },
+    error_in_100: Fraction { numerator: difference.mul_int(100), denominator: wanted },
   }
 }
 
