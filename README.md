@@ -138,7 +138,7 @@ Three or four gears may collide if the drive shaft and the lead screw are set cl
 - It keeps those clearances if the drive shaft and the lead screw stay at their `max`, as they do if they can't move. For the empty stud, that's so long as its limits reach both shafts there.
 - If the machine has a `direction`, it cuts the thread's hand, with any reverser set as it says.
 - The pitch that it cuts is the lead times the gears' ratio.
-- Its error is the error over the whole workpiece, and is within the thread's tolerance.
+- Its error is the error over the whole workpiece, and is within the thread's tolerance. Its error for the plate is the error over 100 mm.
 
 **Missing threads.** A thread is missing just when Python proposes no setup for it. What Python is told about your gears, the machine and the thread's hand rules out no setup that would work. That it finds a setup if there is one, and picks the most accurate, is only tested.
 
@@ -146,7 +146,7 @@ Three or four gears may collide if the drive shaft and the lead screw are set cl
 
 **The chart's rows.** Each row shows its own thread and that thread's setup, with each value in its column. Lengths and distances are shown exactly, the pitch that's cut is rounded to the nearest millionth, and the error has its sign and is rounded away from zero. If the machine has a `direction`, the gears and the reverser's setting in a row cut the hand that's in that row, in both tables.
 
-**The plate's rows.** Every thread that has a setup in the chart's first table has a row on the plate, with the same pitch, match and gears. Every row on the plate is a copy of one of those, and no two are the same. If the machine has a `direction`, the gears and the reverser's setting in a row cut the hand that's in that row. Three or four gears fit with A and D as far apart as the limits and the gears allow. That the plate says to set them so is only tested. A row is proved to be within tolerance only over its thread's length, which the plate doesn't show.
+**The plate's rows.** Every thread that has a setup in the chart's first table has a row on the plate, with the same pitch, match and gears. Every row on the plate is a copy of one of those, and no two are the same. The plate has an error column just if one of those setups is approximate, and it holds the error of that row's gears over 100 mm, with its sign and rounded away from zero. If the machine has a `direction`, the gears and the reverser's setting in a row cut the hand that's in that row. Three or four gears fit with A and D as far apart as the limits and the gears allow. That the plate says to set them so is only tested. A row is proved to be within tolerance only over its thread's length, which the plate doesn't show.
 
 For both the chart and the plate, the proofs cover what's in each row. Printing the rows under the right titles is only tested.
 

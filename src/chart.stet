@@ -88,6 +88,7 @@ spec fn shows_setup(cells: [Text], found: Setup?) -> Bool {
     and shows_gears(cells, setup.train)
     and rounds(under(cells, :cuts), setup.cut.pitch, :half_up)
     and shows_error(under(cells, :error), setup.cut.error)
+    and shows_error(under(cells, :error_in_100), setup.cut.error_in_100)
     and shows_stud(cells, setup.stud)
     and shows_distance(under(cells, :drive_to_screw), setup.span)
     and shows_lever(cells, setup.reverser)

@@ -12,7 +12,8 @@ spec fn on_plate(printed: [Text], columns: [Column], column: Column) -> [u8] {
   if columns.find(column) is some(at) and at < printed.size { printed[at].bytes } else { [] }
 }
 
-// Whether the columns tell an operator which thread a row is for, and all that has to be set.
+// Whether the columns tell an operator which thread a row is for, all that has to be set, and the
+// error just if some row has one.
 spec fn are_enough(columns: [Column], plan: Plan) -> Bool {
   columns.has(:pitch)
     and columns.has(:accuracy)
@@ -20,6 +21,7 @@ spec fn are_enough(columns: [Column], plan: Plan) -> Bool {
     and columns.has(:b)
     and columns.has(:c)
     and columns.has(:d)
+    and columns.has(:error_in_100) == (plans.threads_cut_exactly(plan) < plans.threads_cut(plan))
     and if plan.job.machine.direction is some(direction) {
       columns.has(:hand)
         and if direction.reverser and plans.threads_cut(plan) > 0 { columns.has(:reverser) }
@@ -55,7 +57,7 @@ fn plate_columns(plan: Plan) -> List<Column> {
   claim are_enough(result, plan)
 
   var wanted: List<Column> = [:pitch, :hand, :accuracy, :a, :b, :c, :d]
-  if plan.setups.any(setup => setup?.cut.accuracy == :approximate) { wanted.push(:error_in_100) }
+  if plan.exact_count() < plan.possible_count() { wanted.push(:error_in_100) }
 
   // With a reverser, the same gears cut either hand, so a row has to say how to set it.
   if plan.possible_count() > 0 { wanted.push(:reverser) }

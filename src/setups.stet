@@ -28,6 +28,7 @@ pub spec fn is_sound(setup: Setup, lathe: Machine, inventory: [Teeth], thread: T
     and threads.is_pitch_of(setup.cut.pitch, lathe.lead, setup.train)
     and threads.is_within_tolerance(lathe.lead, thread, setup.train)
     and threads.is_error_of(setup.cut.error, lathe.lead, thread, setup.train)
+    and threads.is_error_in_100(setup.cut.error_in_100, lathe.lead, thread, setup.train)
     and (setup.cut.accuracy is :exact) == threads.has_equal_ratios(lathe.lead, thread, setup.train)
 }
 

@@ -77,6 +77,12 @@ pub spec fn is_error_of(error: Fraction, lead: Pitch, thread: Thread, train: Tra
     and error.denominator.value() == needed(lead, thread, train) * 1_000_000
 }
 
+// Whether the error is 100 * (given - needed) / needed.
+pub spec fn is_error_in_100(error: Fraction, lead: Pitch, thread: Thread, train: Train) -> Bool {
+  error.numerator.value() == 100 * (given(lead, thread, train) - needed(lead, thread, train))
+    and error.denominator.value() == needed(lead, thread, train)
+}
+
 pub spec fn is_within_tolerance(lead: Pitch, thread: Thread, train: Train) -> Bool {
   difference = given(lead, thread, train) - needed(lead, thread, train)
   allowed = needed(lead, thread, train) * thread.tolerance_mm.units
@@ -92,6 +98,7 @@ pub fn Thread.cut_with(self, lead: Pitch, train: Train) -> Cut? {
 
   claim if result is some(cut) { is_pitch_of(cut.pitch, lead, train) }
   claim if result is some(cut) { is_error_of(cut.error, lead, self, train) }
+  claim if result is some(cut) { is_error_in_100(cut.error_in_100, lead, self, train) }
 
   // The harm: a thread that's called exact is cut with the very pitch that was asked for.
   claim if result is some(cut) and cut.accuracy is :exact {
@@ -101,6 +108,12 @@ pub fn Thread.cut_with(self, lead: Pitch, train: Train) -> Cut? {
 
   // The harm: a customer who allows no error is never given any.
   claim if result is some(cut) and @tolerance_mm == 0 { cut.accuracy is :exact }
+
+  // The harm: an operator who scales the plate's error to the work gets the work's own error.
+  claim if result is some(cut) {
+    cut.error_in_100.numerator.value() * @length_mm.units * cut.error.denominator.value()
+      == cut.error.numerator.value() * Millimeters(100).units * cut.error_in_100.denominator.value()
+  }
 
   (top, bottom) = ratio(train)
   cut_pitch = Fraction {
