@@ -2,8 +2,12 @@
 """Times $PROGRAM with a full set of gears and loose tolerances, where a mistyped limit lets little or nothing fit."""
 import json
 import os
+import random
 import subprocess
 from pathlib import Path
+
+from random_jobs import random_machine
+from reference import DISTANCES
 
 MACHINE = json.loads((Path(__file__).parent.parent / "examples/lathe.json").read_text())["machine"]
 PITCHES = [f"{pitch} mm" for pitch in (0.5, 0.7, 0.8, 1, 1.25, 1.5, 1.75, 2, 2.5, 3)]
@@ -49,3 +53,21 @@ near = {"min": 45, "max": 200}
 too_far = {"drive_to_screw": {"min": 850, "max": 1100}, "drive_to_stud": near, "stud_to_screw": near}
 for tolerance in (0.05, 2.5, 25):
     assert chart(MACHINE | {"spacing_mm": too_far}, tolerance) == ALL_MISSING
+
+# Any limit may have its point in the wrong place. The stud's may be so wide that it's the gears that fall short.
+for seed in range(12):
+    rng = random.Random(seed)
+    machine = random_machine(rng) | {"idler": rng.random() < 0.5}
+    spacing = machine["spacing_mm"]
+    if seed % 2:
+        spacing["drive_to_stud"]["max"] = spacing["stud_to_screw"]["max"] = 2000
+
+    for name in DISTANCES:
+        for slip in (10, 0.1):
+            limits = {end: round(slip * distance, 6) for end, distance in spacing[name].items()}
+            chart(machine | {"spacing_mm": spacing | {name: limits}}, tolerance=25)
+
+# Only the largest gears reach the lead screw, and only with an extra one.
+for least in (390, 400, 410):
+    barely = too_far | {"drive_to_screw": {"min": least, "max": 1100}, "stud_to_screw": {"min": 45, "max": 300}}
+    assert "Add one new" in chart(MACHINE | {"spacing_mm": barely}, tolerance=25)
