@@ -32,7 +32,7 @@ Lengths are in mm. Error is over the whole length, and + means too long.
 
 The last three columns are the distances to set between the shafts' centers. With no file, the job is read from standard input. The exit code is 0 if the chart was printed, even with missing threads, 2 for a bad job or command line or a missing `main.foreign`, 3 if the chart couldn't be written, 1 if Python's answer failed its check, and 101 if Python crashed. A closed pipe, as with `| head`, ends it quietly with 141.
 
-A set of 101 gears with 100 threads usually takes 2 to 10 seconds, with or without idlers and hands. If tolerances are loose and almost nothing fits, each missing thread can add a second or so. Every size in the extra gear's range is tried, so a very wide range is slow if the spacing limits are very wide too. With 1 to 65535 and the example's threads, that set takes over 10 seconds at limits of 10 m, and over a minute and about 2 GB at 100 m. Idlers nearly double that. With the default range, each takes about a second.
+A set of 101 gears with 100 threads usually takes 2 to 10 seconds, with or without idlers and hands. A mistyped limit that lets nothing fit is answered in about a second, however loose the tolerances. Every size in the extra gear's range is tried, so a very wide range is slow if the spacing limits are very wide too. With 1 to 65535 and the example's threads, that set takes over 10 seconds at limits of 10 m, and over a minute and about 2 GB at 100 m. Idlers nearly double that. With the default range, each takes about a second. A very wide range can also take minutes with limits of 2 m, if missing threads have tolerances as long as themselves.
 
 ## The job
 A job is a JSON file like [examples/lathe.json](examples/lathe.json). Lengths are in millimeters, with up to six places. A pitch is a decimal or a fraction with a unit, such as `"1.25 mm"`, `"1/3 mm"`, `"3/16 in"` or `"11.5 tpi"`.
@@ -156,7 +156,7 @@ The proofs use the geometry in [NOTES.md](NOTES.md). They take that and the job'
 - That a thread gets its most accurate setup, that a missing thread has none, and that no other gear that may be recommended would give more. These are compared in two ways, both with metric and inch leads, pitches in all three units, with and without idlers and hands, and the extra gear's range both given and left out:
   - With trying every arrangement, on generated jobs. Those have up to nine gears for the setups, and up to six for the extra gear. In some, the shafts are about as wide as a useful gear's roots.
   - With a second implementation, [test/reference.py](test/reference.py), which works out the whole chart. That's on 60 seeded jobs of up to 30 gears, each with a range and without, 60 of up to 10 with loose tolerances, 100 of up to 14 that mix idlers and hands, and five jobs of 101.
-- That the search ends in good time with 101 gears on a cramped machine, with idlers and hands on fixed shafts, and with the default range at limits of 10 m and 100 m.
+- That the search ends in good time with 101 gears on a cramped machine, with a mistyped limit and loose tolerances, with idlers and hands on fixed shafts, and with the default range at limits of 10 m and 100 m.
 - Reading the rest of the job from JSON: its gears, lengths, limits and tolerances, `idler`, `direction` and `hand`, the default range, and which pitch goes where.
 - Turning the rows into the printed page: the table's titles and layout, and the sentences around it, including the one that names the extra gear.
 - The order of the plate's rows and columns, its layout and its legend. Whole plates are compared with the second implementation's, on 40 seeded jobs that mix idlers, hands and repeated threads, and on one of 101 gears. On generated jobs, three or four gears are tried at each distance that the plate's words allow.

@@ -4,10 +4,13 @@ Until it's chosen, a train is a tuple of its gears, in order from the drive shaf
 """
 from bisect import bisect_left, bisect_right
 from collections import Counter, defaultdict
+from copy import copy
 from fractions import Fraction
-from itertools import chain
+from itertools import accumulate, chain, compress
+from math import inf
+from operator import attrgetter
 
-from stet import Meshes, Pair, Train
+from stet import Pair, Train
 
 
 def ratio_of(gears):
@@ -63,6 +66,13 @@ class SortedPairs:
         self.pairs = sorted(pairs, key=lambda pair: pair.driver / pair.driven)
         self.index = [driver / driven for driver, driven in self.pairs]
 
+    def without(self, sizes):
+        """Returns the pairs that have no gear of these sizes."""
+        is_kept = list(map(sizes.isdisjoint, self.pairs))
+        rest = copy(self)
+        rest.pairs, rest.index = list(compress(self.pairs, is_kept)), list(compress(self.index, is_kept))
+        return rest
+
     def completing(self, window, driver=1, driven=1):
         """Returns the pairs that bring a ratio of driver / driven into the window."""
         (low_top, low_bottom), (high_top, high_bottom) = window.low, window.high
@@ -89,12 +99,54 @@ class Choice:
         return True
 
 
-class Places:
-    """The pairs that can mesh in each place of a train."""
+class Frontier:
+    """Looks up the greatest y of the points whose x is at most a given one."""
 
-    def __init__(self, meshes):
-        self.direct, self.first, self.second = map(SortedPairs, (meshes.direct, meshes.first, meshes.second))
+    def __init__(self, points):
+        ordered = sorted(points)
+        self.xs = [x for x, _ in ordered]
+        self.ys = list(accumulate((y for _, y in ordered), max, initial=-inf))
+
+    def greatest_up_to(self, x):
+        return self.ys[bisect_right(self.xs, x)]
+
+
+def with_partners(halves, pairs, on_stud):
+    """Returns the halves that admit one of the pairs, and the pairs that one of the halves admits.
+
+    The rest are in no train that fits, and a wide window would have each half try each pair to find that out.
+    """
+    # With both signs turned, this finds the fewest teeth that are asked for by a half that allows a size on the stud.
+    asked = Frontier((-half.max_on_stud, -half.min_teeth) for half in halves)
+    fewest = {size: -asked.greatest_up_to(-size) for size in set(map(on_stud, pairs))}
+
+    admitted, most = [], defaultdict(int)
+    for pair in pairs:
+        size, teeth = on_stud(pair), pair.driver + pair.driven
+        if teeth >= fewest[size]:
+            admitted.append(pair)
+            if teeth > most[size]:
+                most[size] = teeth
+
+    offered = Frontier(most.items())
+    return [half for half in halves if offered.greatest_up_to(half.max_on_stud) >= half.min_teeth], admitted
+
+
+class Places:
+    """The pairs that can mesh in each place of a train, and the owned halves that make a train of four with them."""
+
+    def __init__(self, meshes, search):
+        self.first_halves, second = with_partners(search.first_halves, meshes.second, attrgetter("driver"))
+        self.second_halves, first = with_partners(search.second_halves, meshes.first, attrgetter("driven"))
+        self.direct, self.first, self.second = map(SortedPairs, (meshes.direct, first, second))
         self.ends, self.idlers = SortedPairs(meshes.ends), meshes.ends
+
+    def without(self, sizes):
+        rest = copy(self)
+        rest.direct, rest.first, rest.second, rest.ends = (
+            pairs.without(sizes) for pairs in (self.direct, self.first, self.second, self.ends)
+        )
+        return rest
 
     def fitting(self, ends, sizes):
         """Returns the positions of the idlers that fit between the ends, in a sorted list of sizes."""
@@ -146,7 +198,7 @@ def owned_trains(window, routes, search, owned):
         yield from twos(window, owned.direct)
     if routes.by_stud:
         yield from threes(window, owned, search.inventory)
-        yield from fours_from_first(window, search.first_halves, owned.second)
+        yield from fours_from_first(window, owned.first_halves, owned.second)
 
 
 def trains_with_new_size(window, routes, search, new):
@@ -155,12 +207,12 @@ def trains_with_new_size(window, routes, search, new):
         yield from twos(window, new.direct)
     if routes.by_stud:
         yield from threes(window, new, search.inventory)
-        yield from fours_from_first(window, search.first_halves, new.second)
-        yield from fours_from_second(window, search.second_halves, new.first)
+        yield from fours_from_first(window, new.first_halves, new.second)
+        yield from fours_from_second(window, new.second_halves, new.first)
 
 
 def best_trains(search):
-    stock, owned = Counter(search.inventory), Places(search.meshes)
+    stock, owned = Counter(search.inventory), Places(search.meshes, search)
 
     def best_train(thread, routes):
         window = Window(thread, search.lead)
@@ -181,13 +233,8 @@ def widening(first, last):
     yield last
 
 
-def without(meshes, sizes):
-    lists = (list(filter(sizes.isdisjoint, pairs)) for pairs in (meshes.direct, meshes.first, meshes.second))
-    return Meshes(*lists, {ends: idlers for ends, idlers in meshes.ends.items() if sizes.isdisjoint(ends)})
-
-
 def best_trains_by_extra(search, extras):
-    stock, owned, new = Counter(search.inventory), Places(search.meshes), Places(extras.meshes)
+    stock, owned, new = Counter(search.inventory), Places(search.meshes, search), Places(extras.meshes, search)
 
     def best_by_extra(thread, routes):
         window = Window(thread, search.lead)
@@ -197,7 +244,7 @@ def best_trains_by_extra(search, extras):
         # pairs' ratios. A new size drops out once it has a train, since a wider window can't give it a better one.
         for error in widening(window.ratio / (1 + len(stock) ** 2), window.max_error):
             window.allow(error)
-            unmatched = Places(without(extras.meshes, found.keys() - stock.keys())) if found else new
+            unmatched = new.without(found.keys() - stock.keys()) if found else new
 
             # The extra gear is either another copy of a size that's owned, or a new size.
             for gears in chain(

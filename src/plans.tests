@@ -1,5 +1,6 @@
 import ./gears { Teeth }
 import ./hands { Direction, Hand, Lever }
+import ./machine { Limits, Machine, Spacing }
 import ./matcher { Matcher }
 import ./model { SmallJob, VariedJob }
 import ./samples { four, lathe, thread, three, two, with_hands, with_idler }
@@ -30,6 +31,19 @@ test "an exact train that collides loses to an approximate one that doesn't" {
   // 15 / 90 is exact, but the 90 would come within half a millimeter of the drive shaft.
   expect best(thread("0.5 mm", 10, 0.2), [15, 90, 17, 101]) == two(17, 101)
   expect best(thread("0.5 mm"), [15, 90, 17, 101]) is none
+}
+
+test "four gears are found if their two pairs only just suit each other, and no other" {
+  // The 54 has just its clearance from the drive shaft, and the pairs just reach the lead screw.
+  spacing_mm = Spacing {
+    drive_to_screw: Limits { min: 92, max: 92 },
+    drive_to_stud: Limits { min: 35, max: 35 },
+    stud_to_screw: Limits { min: 57, max: 57 },
+  }
+
+  job = job_for(thread("2.025 mm"), [30, 40, 54, 60])
+  plan = Plan(Job { ..job, machine: Machine { ..lathe(), spacing_mm } })
+  expect plan.setups[0]?.train == four(30, 40, 54, 60)
 }
 
 test "an error that equals the tolerance is found" {
