@@ -32,7 +32,7 @@ Lengths are in mm. Error is over the whole length, and + means too long.
 
 The last three columns are the distances to set between the shafts' centers. With no file, the job is read from standard input. The exit code is 0 if the chart was printed, even with missing threads, 2 for a bad job or command line or a missing `main.foreign`, 3 if the chart couldn't be written, 1 if Python's answer failed its check, and 101 if Python crashed. A closed pipe, as with `| head`, ends it quietly with 141.
 
-A set of 101 gears with 100 threads usually takes 2 to 10 seconds, with or without idlers and hands. A mistyped limit that lets nothing fit is answered in about a second, however loose the tolerances. Every size in the extra gear's range is tried, so a very wide range is slow if the spacing limits are very wide too. With 1 to 65535 and the example's threads, that set takes over 10 seconds at limits of 10 m, and over a minute and about 2 GB at 100 m. Idlers nearly double that. With the default range, each takes about a second. A very wide range can also take minutes with limits of 2 m, if missing threads have tolerances as long as themselves.
+A set of 101 gears with 100 threads usually takes 2 to 10 seconds, with or without idlers and hands. With the default range for the extra gear, a mistyped limit that lets nothing fit is answered in about a second, however loose the tolerances. Every size in the extra gear's range is tried, so a very wide range is slow if the spacing limits are very wide too. With 1 to 65535 and the example's threads, that set takes over 10 seconds at limits of 10 m, and over a minute and about 2 GB at 100 m. Idlers nearly double that. With the default range, each takes about a second. A very wide range can also take minutes with limits of 2 m, if missing threads have tolerances as long as themselves.
 
 ## The job
 A job is a JSON file like [examples/lathe.json](examples/lathe.json). Lengths are in millimeters, with up to six places. A pitch is a decimal or a fraction with a unit, such as `"1.25 mm"`, `"1/3 mm"`, `"3/16 in"` or `"11.5 tpi"`.
@@ -124,7 +124,7 @@ Pitch   Hand   Match   A   B  C   D  Reverser
 
 If any row is approximate, `Error` follows `D`, and the plate's last line explains it. It's the error over 100 mm, whatever the thread's length, signed and rounded as on the chart. An approximate row was within the tolerance of a thread in the job, and may not be for a longer workpiece: the 13 tpi row above cuts a 300 mm screw 0.59 mm short.
 
-Three or four gears may collide if the drive shaft and the lead screw are set closer than they need be. So whenever the `min` of `drive_to_screw` is below its `max`, the plate says to set them as far apart as they'll go. It doesn't say to move the empty stud clear of two gears, so tell your operators.
+Three or four gears may collide if the drive shaft and the lead screw are set too close, even where they still mesh. So whenever the `min` of `drive_to_screw` is below its `max`, the plate says to set them as far apart as they'll go. It doesn't say to move the empty stud clear of two gears, so tell your operators.
 
 ## What's proved
 **Pitches.** A pitch in mm, inches or tpi is read as exactly the fraction that was written, with 25.4 mm to the inch. Every pitch above 0 that's written as above is accepted, unless it has too many digits.
