@@ -150,7 +150,7 @@ Three or four gears may collide if the drive shaft and the lead screw are set to
 
 For both the chart and the plate, the proofs cover what's in each row. Printing the rows under the right titles is only tested.
 
-The proofs use the geometry in [NOTES.md](NOTES.md). They take that and the job's module, limits and `stud_cuts` as given, and can't show that they're your machine's.
+The proofs use the geometry in [NOTES.md](NOTES.md). They take that and the job's module, limits and `stud_cuts` as given, and can't show that they're your machine's. Guards and covers aren't modeled.
 
 ## What's only tested
 - That a thread gets its most accurate setup, that a missing thread has none, and that no other gear that may be recommended would give more. These are compared in two ways, both with metric and inch leads, pitches in all three units, with and without idlers and hands, and the extra gear's range both given and left out:
