@@ -133,13 +133,18 @@ def with_partners(halves, pairs, on_stud):
 
 
 class Places:
-    """The pairs that can mesh in each place of a train, and the owned halves that make a train of four with them."""
+    """The pairs that can go in each place of a train, and the owned halves that make a train of four with them."""
 
-    def __init__(self, meshes, search):
-        self.first_halves, second = with_partners(search.first_halves, meshes.second, attrgetter("driver"))
-        self.second_halves, first = with_partners(search.second_halves, meshes.first, attrgetter("driven"))
-        self.direct, self.first, self.second = map(SortedPairs, (meshes.direct, first, second))
-        self.ends, self.idlers = SortedPairs(meshes.ends), meshes.ends
+    def __init__(self, search, twos, ends, first, second):
+        self.first_halves, second = with_partners(search.first_halves, second, attrgetter("driver"))
+        self.second_halves, first = with_partners(search.second_halves, first, attrgetter("driven"))
+        self.direct, self.first, self.second = map(SortedPairs, (twos, first, second))
+        self.ends, self.idlers = SortedPairs(ends), ends
+
+    @classmethod
+    def owned(cls, search):
+        first, second = ([half.pair for half in halves] for halves in (search.first_halves, search.second_halves))
+        return cls(search, search.twos, search.ends, first, second)
 
     def without(self, sizes):
         rest = copy(self)
@@ -212,7 +217,7 @@ def trains_with_new_size(window, routes, search, new):
 
 
 def best_trains(search):
-    stock, owned = Counter(search.inventory), Places(search.meshes, search)
+    stock, owned = Counter(search.inventory), Places.owned(search)
 
     def best_train(thread, routes):
         window = Window(thread, search.lead)
@@ -234,7 +239,7 @@ def widening(first, last):
 
 
 def best_trains_by_extra(search, extras):
-    stock, owned, new = Counter(search.inventory), Places(search.meshes, search), Places(extras.meshes, search)
+    stock, owned, new = Counter(search.inventory), Places.owned(search), Places(search, *extras.places)
 
     def best_by_extra(thread, routes):
         window = Window(thread, search.lead)
