@@ -6,9 +6,10 @@ from bisect import bisect_left, bisect_right
 from collections import Counter, defaultdict
 from copy import copy
 from fractions import Fraction
-from itertools import accumulate, chain, compress
+from functools import partial
+from itertools import accumulate, chain, compress, repeat, starmap
 from math import inf
-from operator import attrgetter
+from operator import add, attrgetter
 
 from stet import Pair, Train
 
@@ -76,9 +77,13 @@ class SortedPairs:
     def completing(self, window, driver=1, driven=1):
         """Returns the pairs that bring a ratio of driver / driven into the window."""
         (low_top, low_bottom), (high_top, high_bottom) = window.low, window.high
-        start = bisect_left(self.index, low_top * driven / (low_bottom * driver))
-        end = bisect_right(self.index, high_top * driven / (high_bottom * driver), start)
-        return self.pairs[start:end]
+        low, high = low_top * driven / (low_bottom * driver), high_top * driven / (high_bottom * driver)
+        start = bisect_left(self.index, low)
+
+        # Most lookups find nothing, and needn't search for where it ends.
+        if start == len(self.index) or self.index[start] > high:
+            return ()
+        return self.pairs[start:bisect_right(self.index, high, start)]
 
 
 class Choice:
@@ -99,59 +104,101 @@ class Choice:
         return True
 
 
-class Frontier:
-    """Looks up the greatest y of the points whose x is at most a given one."""
+def admitted_pairs(pairs, halves, on_stud):
+    """Returns the pairs that one of the halves admits."""
+    halves = sorted(halves, key=attrgetter("max_on_stud"))
+    limits = [half.max_on_stud for half in halves]
 
-    def __init__(self, points):
-        ordered = sorted(points)
-        self.xs = [x for x, _ in ordered]
-        self.ys = list(accumulate((y for _, y in ordered), max, initial=-inf))
-
-    def greatest_up_to(self, x):
-        return self.ys[bisect_right(self.xs, x)]
-
-
-def with_partners(halves, pairs, on_stud):
-    """Returns the halves that admit one of the pairs, and the pairs that one of the halves admits.
-
-    The rest are in no train that fits, and a wide window would have each half try each pair to find that out.
-    """
-    # With both signs turned, this finds the fewest teeth that are asked for by a half that allows a size on the stud.
-    asked = Frontier((-half.max_on_stud, -half.min_teeth) for half in halves)
-    fewest = {size: -asked.greatest_up_to(-size) for size in set(map(on_stud, pairs))}
-
-    admitted, most = [], defaultdict(int)
-    for pair in pairs:
-        size, teeth = on_stud(pair), pair.driver + pair.driven
-        if teeth >= fewest[size]:
-            admitted.append(pair)
-            if teeth > most[size]:
-                most[size] = teeth
-
-    offered = Frontier(most.items())
-    return [half for half in halves if offered.greatest_up_to(half.max_on_stud) >= half.min_teeth], admitted
+    # The halves that allow a size on the stud are those from some position on. This is the fewest teeth that they ask.
+    fewest_from = list(accumulate((half.min_teeth for half in reversed(halves)), min, initial=inf))[::-1]
+    fewest = {size: fewest_from[bisect_left(limits, size)] for size in set(map(on_stud, pairs))}
+    return [pair for pair in pairs if pair.driver + pair.driven >= fewest[on_stud(pair)]]
 
 
-class Places:
-    """The pairs that can go in each place of a train, and the owned halves that make a train of four with them."""
+def admitting_halves(halves, pairs, on_stud):
+    """Returns the halves that admit one of the pairs."""
+    most = defaultdict(int)
+    for size, teeth in zip(map(on_stud, pairs), starmap(add, pairs)):
+        if teeth > most[size]:
+            most[size] = teeth
 
-    def __init__(self, search, twos, ends, first, second):
-        self.first_halves, second = with_partners(search.first_halves, second, attrgetter("driver"))
-        self.second_halves, first = with_partners(search.second_halves, first, attrgetter("driven"))
-        self.direct, self.first, self.second = map(SortedPairs, (twos, first, second))
-        self.ends, self.idlers = SortedPairs(ends), ends
+    # The sizes that a half allows on the stud are those before some position. This is the most teeth that they offer.
+    sizes = sorted(most)
+    most_before = list(accumulate((most[size] for size in sizes), max, initial=-inf))
+    return [half for half in halves if most_before[bisect_right(sizes, half.max_on_stud)] >= half.min_teeth]
 
-    @classmethod
-    def owned(cls, search):
-        first, second = ([half.pair for half in halves] for halves in (search.first_halves, search.second_halves))
-        return cls(search, search.twos, search.ends, first, second)
+
+class Fours:
+    """The trains of four that fit, and have one of the halves in one place and one of the pairs in the other."""
+
+    def __init__(self, halves, pairs, is_half_first):
+        self.is_half_first = is_half_first
+        on_stud = attrgetter("driver" if is_half_first else "driven")
+
+        # Those with no partner are left out now, or a wide window would have each half try each pair in vain.
+        pairs = admitted_pairs(pairs, halves, on_stud)
+        self.halves = admitting_halves(halves, pairs, on_stud)
+        self.pairs = SortedPairs(pairs)
 
     def without(self, sizes):
         rest = copy(self)
-        rest.direct, rest.first, rest.second, rest.ends = (
-            pairs.without(sizes) for pairs in (self.direct, self.first, self.second, self.ends)
-        )
+        rest.pairs = self.pairs.without(sizes)
         return rest
+
+    def with_half(self, half, window):
+        known, max_on_stud, min_teeth = half
+        pairs = self.pairs.completing(window, known.driver, known.driven)
+        if self.is_half_first:
+            for second in pairs:
+                if second.driver <= max_on_stud and second.driver + second.driven >= min_teeth:
+                    yield known + second
+        else:
+            for first in pairs:
+                if first.driven <= max_on_stud and first.driver + first.driven >= min_teeth:
+                    yield first + known
+
+
+class Trains:
+    """Some of the trains that fit the machine, ready to be looked up by ratio. They may not be in stock."""
+
+    def __init__(self, inventory, twos, ends, fours):
+        self.owned_sizes = sorted(set(inventory))
+        self.twos, self.ends, self.idlers, self.fours = SortedPairs(twos), SortedPairs(ends), ends, fours
+
+    def without(self, sizes):
+        """Returns the trains that have no gear of these sizes, which mustn't be owned ones."""
+        rest = copy(self)
+        rest.twos, rest.ends = self.twos.without(sizes), self.ends.without(sizes)
+        rest.fours = [fours.without(sizes) for fours in self.fours]
+        return rest
+
+    def lookups(self, routes):
+        """Yields functions that each give some of the trains in a window, and between them all that the routes allow.
+
+        There's one for each half, so that a caller can use a narrower window for the next.
+        """
+        if routes.direct:
+            yield self.twos_in
+        if routes.by_stud:
+            yield self.threes_in
+            for fours in self.fours:
+                yield from map(partial, repeat(fours.with_half), fours.halves)
+
+    def within(self, window, routes):
+        for lookup in self.lookups(routes):
+            yield from lookup(window)
+
+    def twos_in(self, window):
+        return map(tuple, self.twos.completing(window))
+
+    def threes_in(self, window):
+        """Yields the trains of three that are worth trying, of those whose idler is of an owned size.
+
+        The smallest idler that's in stock wins. The ends can use up two sizes at most, so it's among the first three.
+        """
+        for ends in self.ends.completing(window):
+            for at in self.fitting(ends, self.owned_sizes)[:3]:
+                yield ends.driver, self.owned_sizes[at], ends.driven
 
     def fitting(self, ends, sizes):
         """Returns the positions of the idlers that fit between the ends, in a sorted list of sizes."""
@@ -159,19 +206,18 @@ class Places:
         return range(bisect_left(sizes, idlers.min), bisect_right(sizes, idlers.max))
 
 
-def twos(window, direct):
-    return map(tuple, direct.completing(window))
+def trains_of_owned_sizes(search):
+    seconds = [half.pair for half in search.second_halves]
+    return Trains(search.inventory, search.twos, search.ends, [Fours(search.first_halves, seconds, is_half_first=True)])
 
 
-def threes(window, places, inventory):
-    """Yields the trains of three in the window that are worth trying, of those whose idler is of an owned size.
-
-    The smallest idler that's in stock wins. The ends can use up two sizes at most, so it's among the first three.
-    """
-    sizes = sorted(set(inventory))
-    for ends in places.ends.completing(window):
-        for at in places.fitting(ends, sizes)[:3]:
-            yield ends.driver, sizes[at], ends.driven
+def trains_with_new_size(search, places):
+    """There are many more new pairs than owned ones, so it's always the new pair that's looked up."""
+    fours = [
+        Fours(search.first_halves, places.second, is_half_first=True),
+        Fours(search.second_halves, places.first, is_half_first=False),
+    ]
+    return Trains(search.inventory, places.twos, places.ends, fours)
 
 
 def threes_with_new_idler(window, owned, stock, new_sizes):
@@ -183,46 +229,13 @@ def threes_with_new_idler(window, owned, stock, new_sizes):
             yield ends.driver, sizes.pop(at), ends.driven
 
 
-def fours_from_first(window, halves, seconds):
-    """Yields each train of four that fits and is in the window, which the caller may narrow as it goes."""
-    for first, max_on_stud, min_teeth in halves:
-        for second in seconds.completing(window, *first):
-            if second.driver <= max_on_stud and second.driver + second.driven >= min_teeth:
-                yield first + second
-
-
-def fours_from_second(window, halves, firsts):
-    for second, max_on_stud, min_teeth in halves:
-        for first in firsts.completing(window, *second):
-            if first.driven <= max_on_stud and first.driver + first.driven >= min_teeth:
-                yield first + second
-
-
-def owned_trains(window, routes, search, owned):
-    if routes.direct:
-        yield from twos(window, owned.direct)
-    if routes.by_stud:
-        yield from threes(window, owned, search.inventory)
-        yield from fours_from_first(window, owned.first_halves, owned.second)
-
-
-def trains_with_new_size(window, routes, search, new):
-    """There are many more new pairs than owned ones, so it's always the new half that's looked up."""
-    if routes.direct:
-        yield from twos(window, new.direct)
-    if routes.by_stud:
-        yield from threes(window, new, search.inventory)
-        yield from fours_from_first(window, new.first_halves, new.second)
-        yield from fours_from_second(window, new.second_halves, new.first)
-
-
 def best_trains(search):
-    stock, owned = Counter(search.inventory), Places.owned(search)
+    stock, owned = Counter(search.inventory), trains_of_owned_sizes(search)
 
     def best_train(thread, routes):
         window = Window(thread, search.lead)
         choice = Choice(window)
-        for gears in owned_trains(window, routes, search, owned):
+        for gears in owned.within(window, routes):
             if not lacking(gears, stock) and choice.offer(gears):
                 window.allow(choice.error)
         return choice.train
@@ -239,7 +252,8 @@ def widening(first, last):
 
 
 def best_trains_by_extra(search, extras):
-    stock, owned, new = Counter(search.inventory), Places.owned(search), Places(search, *extras.places)
+    stock = Counter(search.inventory)
+    owned, new = trains_of_owned_sizes(search), trains_with_new_size(search, extras.places)
 
     def best_by_extra(thread, routes):
         window = Window(thread, search.lead)
@@ -253,8 +267,8 @@ def best_trains_by_extra(search, extras):
 
             # The extra gear is either another copy of a size that's owned, or a new size.
             for gears in chain(
-                owned_trains(window, routes, search, owned),
-                trains_with_new_size(window, routes, search, unmatched),
+                owned.within(window, routes),
+                unmatched.within(window, routes),
                 threes_with_new_idler(window, owned, stock, extras.new_sizes - found.keys()) if routes.by_stud else (),
             ):
                 match lacking(gears, stock):
