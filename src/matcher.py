@@ -1,15 +1,17 @@
 """Matches gear ratios to threads, in exact fractions. This is the Python side of matcher.stet.
 
-Until it's chosen, a train is a tuple of its gears, in order from the drive shaft to the lead screw.
+Until it's chosen, a train is a tuple of its gears, in order from the drive shaft to the lead screw. A Window is the
+ratios that a search will accept, and Trains looks up the trains in a window. matcher.stet calls best_trains and
+best_trains_by_extra, which keep the train with the best Rank.
 """
 from bisect import bisect_left, bisect_right
-from collections import Counter, defaultdict
+from collections import Counter, defaultdict, namedtuple
 from copy import copy
 from fractions import Fraction
 from functools import partial
-from itertools import accumulate, chain, compress, repeat, starmap
+from itertools import accumulate, chain, compress, repeat
 from math import inf
-from operator import add, attrgetter
+from operator import attrgetter
 
 from stet import Pair, Train
 
@@ -37,22 +39,29 @@ def lacking(gears, stock):
     return [teeth for teeth in set(gears) for _ in range(gears.count(teeth) - stock[teeth])]
 
 
+# A train's error in ratio, and then what breaks a tie. The least is best.
+Rank = namedtuple("Rank", "error count teeth gears")
+
+
 class Window:
-    """The ratio that cuts a thread exactly, and how far from it a ratio may be."""
+    """The ratio that cuts a thread exactly, and how far from it a ratio may be. A window never changes."""
 
-    def __init__(self, thread, lead):
-        pitch = Fraction(thread.pitch.numerator, thread.pitch.denominator)
-        self.ratio = pitch / Fraction(lead.numerator, lead.denominator)
-        self.allow(self.ratio * Fraction(thread.tolerance_mm) / Fraction(thread.length_mm))
-
-    def allow(self, error):
-        self.max_error = error
-        self.low = (self.ratio - error).as_integer_ratio()
-        self.high = (self.ratio + error).as_integer_ratio()
+    def __init__(self, ratio, max_error):
+        self.ratio, self.max_error = ratio, max_error
+        self.low, self.high = (ratio - max_error).as_integer_ratio(), (ratio + max_error).as_integer_ratio()
 
     def rank(self, gears):
-        """Returns the train's error, and then what breaks a tie. The least is best."""
-        return abs(ratio_of(gears) - self.ratio), len(gears), sum(gears), gears
+        return Rank(abs(ratio_of(gears) - self.ratio), len(gears), sum(gears), gears)
+
+    def prefers(self, rank, best):
+        """Returns whether a train is in the window and beats the best so far, which may be None."""
+        return (best is None or rank < best) and rank.error <= self.max_error
+
+
+def tolerance_of(thread, lead):
+    """Returns the window of the ratios that are within the thread's tolerance."""
+    ratio = Fraction(thread.pitch.numerator, thread.pitch.denominator) / Fraction(lead.numerator, lead.denominator)
+    return Window(ratio, ratio * Fraction(thread.tolerance_mm) / Fraction(thread.length_mm))
 
 
 class SortedPairs:
@@ -60,12 +69,12 @@ class SortedPairs:
 
     The index is in floats, which compare many times faster than fractions. Each float is one division of two
     integers, so it's correctly rounded, and rounding keeps order. A lookup may therefore return a pair too many,
-    which Choice rejects, but never one too few.
+    which Window.prefers rejects, but never one too few.
     """
 
     def __init__(self, pairs):
         self.pairs = sorted(pairs, key=lambda pair: pair.driver / pair.driven)
-        self.index = [driver / driven for driver, driven in self.pairs]
+        self.index = [pair.driver / pair.driven for pair in self.pairs]
 
     def without(self, sizes):
         """Returns the pairs that have no gear of these sizes."""
@@ -86,46 +95,40 @@ class SortedPairs:
         return self.pairs[start:bisect_right(self.index, high, start)]
 
 
-class Choice:
-    """The best train in the window, of those offered so far."""
-
-    def __init__(self, window):
-        self.window = window
-        self.train = self.rank = self.error = None
-
-    def offer(self, gears):
-        """Returns whether the gears became the best train."""
-        rank = self.window.rank(gears)
-        error = rank[0]
-        if error > self.window.max_error or (self.rank is not None and rank >= self.rank):
-            return False
-
-        self.train, self.rank, self.error = train_of(gears), rank, error
-        return True
-
-
-def admitted_pairs(pairs, halves, on_stud):
-    """Returns the pairs that one of the halves admits."""
+def fewest_teeth_asked(halves, sizes):
+    """For each size on the stud, returns the fewest teeth in all that a half which allows it asks of a pair."""
     halves = sorted(halves, key=attrgetter("max_on_stud"))
-    limits = [half.max_on_stud for half in halves]
+    fewest, asked = inf, {}
+    for size in sorted(sizes, reverse=True):
+        while halves and halves[-1].max_on_stud >= size:
+            fewest = min(fewest, halves.pop().min_teeth)
+        asked[size] = fewest
+    return asked
 
-    # The halves that allow a size on the stud are those from some position on. This is the fewest teeth that they ask.
-    fewest_from = list(accumulate((half.min_teeth for half in reversed(halves)), min, initial=inf))[::-1]
-    fewest = {size: fewest_from[bisect_left(limits, size)] for size in set(map(on_stud, pairs))}
-    return [pair for pair in pairs if pair.driver + pair.driven >= fewest[on_stud(pair)]]
 
-
-def admitting_halves(halves, pairs, on_stud):
-    """Returns the halves that admit one of the pairs."""
-    most = defaultdict(int)
-    for size, teeth in zip(map(on_stud, pairs), starmap(add, pairs)):
-        if teeth > most[size]:
-            most[size] = teeth
-
-    # The sizes that a half allows on the stud are those before some position. This is the most teeth that they offer.
-    sizes = sorted(most)
-    most_before = list(accumulate((most[size] for size in sizes), max, initial=-inf))
+def satisfied(halves, offered):
+    """Returns the halves that admit some pair, given the most teeth that a pair offers for each size on the stud."""
+    sizes = sorted(offered)
+    most_before = list(accumulate((offered[size] for size in sizes), max, initial=-inf))
     return [half for half in halves if most_before[bisect_right(sizes, half.max_on_stud)] >= half.min_teeth]
+
+
+def with_partners(halves, pairs, on_stud):
+    """Returns the halves that admit one of the pairs, and the pairs that one of the halves admits.
+
+    The rest are in no train that fits, and a wide window would have each half try each pair to find that out.
+    """
+    asked = fewest_teeth_asked(halves, set(map(on_stud, pairs)))
+
+    # There can be millions of pairs, so one pass both picks them and notes what they offer.
+    admitted, offered = [], defaultdict(int)
+    for pair in pairs:
+        size, teeth = on_stud(pair), pair.driver + pair.driven
+        if teeth >= asked[size]:
+            admitted.append(pair)
+            if teeth > offered[size]:
+                offered[size] = teeth
+    return satisfied(halves, offered), admitted
 
 
 class Fours:
@@ -133,11 +136,7 @@ class Fours:
 
     def __init__(self, halves, pairs, is_half_first):
         self.is_half_first = is_half_first
-        on_stud = attrgetter("driver" if is_half_first else "driven")
-
-        # Those with no partner are left out now, or a wide window would have each half try each pair in vain.
-        pairs = admitted_pairs(pairs, halves, on_stud)
-        self.halves = admitting_halves(halves, pairs, on_stud)
+        self.halves, pairs = with_partners(halves, pairs, on_stud=attrgetter("driver" if is_half_first else "driven"))
         self.pairs = SortedPairs(pairs)
 
     def without(self, sizes):
@@ -220,62 +219,81 @@ def trains_with_new_size(search, places):
     return Trains(search.inventory, places.twos, places.ends, fours)
 
 
-def threes_with_new_idler(window, owned, stock, new_sizes):
-    """Yields the best train for each new size as an idler. The best ends go first, and take each size that fits."""
-    sizes = sorted(new_sizes)
-    usable = [ends for ends in owned.ends.completing(window) if owned.fitting(ends, sizes) and not lacking(ends, stock)]
-    for ends in sorted(usable, key=window.rank):
-        for at in reversed(owned.fitting(ends, sizes)):
-            yield ends.driver, sizes.pop(at), ends.driven
+def best_train(window, routes, owned, stock):
+    """Returns the best train that's in stock, or None."""
+    best = None
+    for lookup in owned.lookups(routes):
+        for gears in lookup(window):
+            if not lacking(gears, stock) and window.prefers(rank := window.rank(gears), best):
+                # No train that's less accurate can win now, so the lookups that remain get a narrower window.
+                best, window = rank, Window(window.ratio, rank.error)
+    return train_of(best.gears) if best else None
 
 
 def best_trains(search):
     stock, owned = Counter(search.inventory), trains_of_owned_sizes(search)
-
-    def best_train(thread, routes):
-        window = Window(thread, search.lead)
-        choice = Choice(window)
-        for gears in owned.within(window, routes):
-            if not lacking(gears, stock) and choice.offer(gears):
-                window.allow(choice.error)
-        return choice.train
-
-    return list(map(best_train, search.threads, search.routes))
+    return [
+        best_train(tolerance_of(thread, search.lead), routes, owned, stock)
+        for thread, routes in zip(search.threads, search.routes)
+    ]
 
 
-def widening(first, last):
-    """Yields errors that grow until the last."""
-    while first < last:
-        yield first
-        first *= 8
-    yield last
+def widening(tolerance, size_count):
+    """Yields windows that grow to the whole tolerance, from about the gap between two owned pairs' ratios."""
+    error = tolerance.ratio / (1 + size_count**2)
+    while error < tolerance.max_error:
+        yield Window(tolerance.ratio, error)
+        error *= 8
+    yield tolerance
+
+
+class ExtraGearSearch:
+    """Finds the trains that lack just one gear, which is either another copy of an owned size or a new size."""
+
+    def __init__(self, search, extras):
+        self.stock, self.allowed, self.new_sizes = Counter(search.inventory), extras.sizes, set(extras.new_sizes)
+        self.owned, self.new = trains_of_owned_sizes(search), trains_with_new_size(search, extras.places)
+
+    def best_by_extra(self, tolerance, routes):
+        """Returns one thread's best train for each extra gear that gives it one."""
+        best = {}
+
+        # A loose tolerance can admit millions of trains, so the window starts narrow. A new size is settled once it
+        # has a train, since a wider window can't give it a better one.
+        for window in widening(tolerance, len(self.stock)):
+            for gears in self.candidates(window, routes, settled=best.keys() & self.new_sizes):
+                match lacking(gears, self.stock):
+                    case [extra] if self.allowed.min <= extra <= self.allowed.max:
+                        if window.prefers(rank := window.rank(gears), best.get(extra)):
+                            best[extra] = rank
+        return {extra: train_of(rank.gears) for extra, rank in best.items()}
+
+    def candidates(self, window, routes, settled):
+        """Returns the trains in the window that are worth trying, but none with a new size that's settled."""
+        new = self.new.without(settled) if settled else self.new
+        return chain(
+            self.owned.within(window, routes),
+            new.within(window, routes),
+            self.threes_with_new_idler(window, self.new_sizes - settled) if routes.by_stud else (),
+        )
+
+    def threes_with_new_idler(self, window, new_sizes):
+        """Yields the best train for each size as an idler. The best ends go first, and take each size that fits."""
+        sizes = sorted(new_sizes)
+        usable = [
+            ends
+            for ends in self.owned.ends.completing(window)
+            if self.owned.fitting(ends, sizes) and not lacking(ends, self.stock)
+        ]
+        for ends in sorted(usable, key=window.rank):
+            for at in reversed(self.owned.fitting(ends, sizes)):
+                yield ends.driver, sizes.pop(at), ends.driven
 
 
 def best_trains_by_extra(search, extras):
-    stock = Counter(search.inventory)
-    owned, new = trains_of_owned_sizes(search), trains_with_new_size(search, extras.places)
-
-    def best_by_extra(thread, routes):
-        window = Window(thread, search.lead)
-        choices, found = defaultdict(lambda: Choice(window)), {}
-
-        # A loose tolerance can admit millions of trains. So the window starts at about the gap between two owned
-        # pairs' ratios. A new size drops out once it has a train, since a wider window can't give it a better one.
-        for error in widening(window.ratio / (1 + len(stock) ** 2), window.max_error):
-            window.allow(error)
-            unmatched = new.without(found.keys() - stock.keys()) if found else new
-
-            # The extra gear is either another copy of a size that's owned, or a new size.
-            for gears in chain(
-                owned.within(window, routes),
-                unmatched.within(window, routes),
-                threes_with_new_idler(window, owned, stock, extras.new_sizes - found.keys()) if routes.by_stud else (),
-            ):
-                match lacking(gears, stock):
-                    case [extra] if extras.sizes.min <= extra <= extras.sizes.max:
-                        if choices[extra].offer(gears):
-                            found[extra] = choices[extra].train
-        return found
-
-    by_thread = list(map(best_by_extra, search.threads, search.routes))
-    return {extra: [found.get(extra) for found in by_thread] for extra in set().union(*by_thread)}
+    finder = ExtraGearSearch(search, extras)
+    by_thread = [
+        finder.best_by_extra(tolerance_of(thread, search.lead), routes)
+        for thread, routes in zip(search.threads, search.routes)
+    ]
+    return {extra: [trains.get(extra) for trains in by_thread] for extra in set().union(*by_thread)}
