@@ -8,6 +8,7 @@ import ./advice
 import ./chart
 import ./jobs { Job }
 import ./plans { Plan }
+import ./plate
 
 // Picks change gears for each thread in a job, prints a setup chart, and recommends an extra gear.
 data Options {
@@ -21,7 +22,7 @@ type Failure { exit_code: u8, message: Text }
 
 fn page_for(job: Job, is_plate: Bool) -> Text {
   plan = Plan(job)
-  if is_plate { chart.render_plate(plan) } else { chart.render(plan, advice.recommend(plan)) }
+  if is_plate { plate.render(plan) } else { chart.render(plan, advice.recommend(plan)) }
 }
 
 fn run(options: Options) {

@@ -1,5 +1,9 @@
 // The plate for the gear cover, which is a few columns of the rows for the chart's first table.
-part of chart
+import ./machine { Machine }
+import ./plans { Plan }
+import ./tables {
+  Column, cells_under, columns_for, cuts_hand_shown, gear_legend, lay_out, rows, under,
+}
 
 // Whether the plate's row has what the chart's has, under each of the plate's columns.
 spec fn is_copy(printed: [Text], columns: [Column], cells: [Text]) -> Bool {
@@ -28,7 +32,7 @@ spec fn are_enough(columns: [Column], plan: Plan) -> Bool {
     }
 }
 
-pub fn render_plate(plan: Plan) -> Text {
+pub fn render(plan: Plan) -> Text {
   heading = "Change gears for a lead of {plan.job.machine.lead}\n"
   columns = plate_columns(plan)
   [
@@ -39,7 +43,7 @@ pub fn render_plate(plan: Plan) -> Text {
 }
 
 fn plate_legend(lathe: Machine, columns: [Column]) -> Text {
-  var text = legend(lathe)
+  var text = gear_legend(lathe)
   if lathe.spacing_mm.drive_to_screw.min < lathe.spacing_mm.drive_to_screw.max {
     text.add(
       "With gears on the stud, set A and D as far apart as the machine and the gears allow.\n"
@@ -61,7 +65,7 @@ fn plate_columns(plan: Plan) -> List<Column> {
 
   // With a reverser, the same gears cut either hand, so a row has to say how to set it.
   if plan.possible_count() > 0 { wanted.push(:reverser) }
-  wanted.filter(column => column.is_printed(plan.job.machine.direction))
+  columns_for(wanted, plan.job.machine.direction)
 }
 
 fn plate_rows(plan: Plan, columns: [Column]) -> List<List<Text>> {
