@@ -1,25 +1,43 @@
-// These tests run the real main, with the real Python, on fake files.
+// Runs the real main, with the real Python, on fake files.
 import system { FakeDisk, FakeEnv, FakeLog, FakeStdout }
-import ./machine { Length }
+import ./job_files { JobFile, example, fixed_shafts_job, handed_threads, small_job }
 import ./matcher { Matcher }
-import ./samples { job_json, two }
+import ./samples { two }
 
-with Env = FakeEnv.new(),
-  Fs, Disk = FakeDisk.new(),
-  Log = FakeLog.new(),
-  Stdout, Console = FakeStdout.new()
+pub data Outcome { exit_code: u8, out: List<u8>, log: List<Text> }
 
-const example: [u8] = embed "../examples/lathe.json"
-
-fn run_on(source: [u8]) -> u8 {
-  Fs.files["job.json"] = copy source
-  Env.arguments = ["job.json"]
-  main()
+// Each run has new fakes, so it can't see what an earlier one printed.
+pub fn run_on(job: JobFile, options: [Text] = []) -> Outcome {
+  with Env = FakeEnv.new(),
+      Fs, Disk = FakeDisk.new(),
+      Log = FakeLog.new(),
+      Stdout, Console = FakeStdout.new() {
+    Fs.files["job.json"] = copy job.source.bytes
+    Env.arguments = options + ["job.json"]
+    exit_code = main()
+    Outcome { exit_code, out: Stdout.out, log: Log.lines }
+  }
 }
 
+fn page_of(job: JobFile, options: [Text]) -> Text {
+  outcome = run_on(job, options)
+  expect outcome.exit_code == 0
+  outcome.out.utf8() else panic("a page is text")
+}
+
+pub fn chart_of(job: JobFile) -> Text { page_of(job, []) }
+
+pub fn plate_of(job: JobFile) -> Text { page_of(job, ["--plate"]) }
+
+// A run that prints no page, and one line that says why.
+fn refusal(exit_code: u8, message: Str) -> Outcome {
+  Outcome { exit_code, out: [], log: ["change-gears: {message}"] }
+}
+
+const no_chart = "the search gave a wrong answer, so there's no chart"
+
 test "a job's chart is printed" {
-  expect run_on(example) == 0
-  expect Stdout.out == """
+  expect chart_of(example()) == """
     Setup chart for a lead of 3 mm
 
     Thread      Pitch    Length  Match         A   B   C   D      Cuts      Error  Drive-stud  Stud-screw  Drive-screw
@@ -45,57 +63,53 @@ test "a job's chart is printed" {
 }
 
 test "the chart says when nothing is missing, and when no gear would help" {
-  expect run_on(job_json.replace("20 tpi", "3 mm")) == 0
-  expect Stdout.out.contains("\nNo thread is missing, so no extra gear is needed.\n")
-  expect run_on(with_range(job_json.replace("20 tpi", "1000 mm"), 1, 65_535)) == 0
-  expect Stdout.out.contains(
-    "\n1 thread is missing. No single extra gear of 1 to 65535 teeth would help.\n"
-  )
+  expect chart_of(small_job().set("threads.1.pitch", `"3 mm"`))
+    .contains("\nNo thread is missing, so no extra gear is needed.\n")
+  expect chart_of(small_job().set("threads.1.pitch", `"1000 mm"`).with_range(1, 65_535))
+    .contains("\n1 thread is missing. No single extra gear of 1 to 65535 teeth would help.\n")
 }
 
 test "if only some sizes were tried, the chart says which" {
   // A 127 would help.
-  source = example.replace(`"gears"`, `"extra_gear": { "min": 20, "max": 60 }, "gears"`)
-  expect run_on(source) == 0
-  expect Stdout.out.contains(" missing. No single extra gear of 20 to 60 teeth would help.\n")
+  job = example().with_range(20, 60)
+  expect chart_of(job).contains(" missing. No single extra gear of 20 to 60 teeth would help.\n")
 }
 
 test "advice for a second copy says so, and lists only the threads that it gives" {
-  source = job_json.replace("20, 40, 40, 60, 80", "50").replace("1.5 mm", "3 mm")
-  expect run_on(source) == 0
-  (_, some(rest)) = Stdout.out.cut_bytes("2 threads are missing. ") else panic("there's a summary")
+  job = small_job().with_gears([50]).set("threads.0.pitch", `"3 mm"`)
+  page = chart_of(job)
+  (_, some(rest)) = page.cut_text("2 threads are missing. ") else panic("there's a summary")
   expect rest.starts_with("Add one more 50-tooth gear to make 1 possible:\n")
   expect rest.contains("M10") and not rest.contains("1/4 UNC")
 }
 
 // At module 3, a 7-tooth gear is 13.5 mm across the roots of its teeth.
-const coarse_job = `
-  {
-    "machine": {
-      "lead": "6 mm", "module_mm": 3, "shaft_diameter_mm": 14, "clearance_mm": 0.5,
-      "spacing_mm": {
-        "drive_to_screw": { "min": 90, "max": 220 },
-        "drive_to_stud": { "min": 60, "max": 270 },
-        "stud_to_screw": { "min": 60, "max": 270 }
-      }
-    },
-    "gears": [20, 40, 60, 80],
-    "threads": [{ "name": "T1", "pitch": "0.7 mm", "length_mm": 25 }]
-  }
-  `
-
-fn with_range(source: Str, least: Int, most: Int) -> Text {
-  source.replace(`"gears"`, "\"extra_gear\": \{ \"min\": {least}, \"max\": {most} }, \"gears\"")
+fn coarse_job() -> JobFile {
+  source = `
+    {
+      "machine": {
+        "lead": "6 mm", "module_mm": 3, "shaft_diameter_mm": 14, "clearance_mm": 0.5,
+        "spacing_mm": {
+          "drive_to_screw": { "min": 90, "max": 220 },
+          "drive_to_stud": { "min": 60, "max": 270 },
+          "stud_to_screw": { "min": 60, "max": 270 }
+        }
+      },
+      "gears": [20, 40, 60, 80],
+      "threads": [{ "name": "T1", "pitch": "0.7 mm", "length_mm": 25 }]
+    }
+    `
+  JobFile { source }
 }
 
 test "a new gear that can't go on the shaft isn't recommended, though it's in the range" {
-  expect run_on(with_range(coarse_job.replace("14", each("14", "13.5")), 1, 10)) == 0
-  expect Stdout.out.contains(" missing. No single extra gear of 1 to 10 teeth would help.\n")
+  job = coarse_job().set("machine.shaft_diameter_mm", each("14", "13.5")).with_range(1, 10)
+  expect chart_of(job).contains(" missing. No single extra gear of 1 to 10 teeth would help.\n")
 }
 
 test "a new gear whose roots are just wider than the shaft is recommended" {
-  expect run_on(with_range(coarse_job.replace("14", "13.499999"), 1, 10)) == 0
-  expect Stdout.out.contains("""
+  job = coarse_job().set("machine.shaft_diameter_mm", "13.499999").with_range(1, 10)
+  expect chart_of(job).contains("""
     1 thread is missing. Add one new 7-tooth gear to make 1 possible:
 
     Thread  Pitch   Length  Match  A  B  C   D      Cuts  Error  Drive-stud  Stud-screw  Drive-screw
@@ -104,11 +118,12 @@ test "a new gear whose roots are just wider than the shaft is recommended" {
 }
 
 test "a gear that's owned is used, and another is recommended, whatever its roots" {
-  source = coarse_job
-    .replace("20, 40, 60, 80", "7, 60, 60")
-    .replace("}]", `}, { "name": "T2", "pitch": "49/600 mm", "length_mm": 25 }]`)
-  expect run_on(with_range(source, 1, 10)) == 0
-  expect Stdout.out.contains("""
+  job = coarse_job().with_gears([7, 60, 60]).with_threads([
+    `{ "name": "T1", "pitch": "0.7 mm", "length_mm": 25 }`,
+    `{ "name": "T2", "pitch": "49/600 mm", "length_mm": 25 }`,
+  ])
+
+  expect chart_of(job.with_range(1, 10)).contains("""
     T1      0.7 mm         25  exact    7  -  -  60  0.700000      0           -           -        100.5
     T2      49/600 mm      25  missing
 
@@ -118,18 +133,17 @@ test "a gear that's owned is used, and another is recommended, whatever its root
     T2      49/600 mm      25  exact  7  60  7  60  0.081667      0       100.5       100.5          201
     """)
 
-  expect run_on(with_range(source, 8, 10)) == 0
-  expect Stdout.out.contains(" missing. No single extra gear of 8 to 10 teeth would help.\n")
+  expect chart_of(job.with_range(8, 10))
+    .contains(" missing. No single extra gear of 8 to 10 teeth would help.\n")
 }
 
 test "a new gear that can't go on the shaft is refused if Python proposes it" {
   Matcher.best_trains_by_extra.answer_next(Map.of_pairs([(7, [some(two(7, 60))])]))
-  expect run_on(with_range(coarse_job, 1, 10)) == 1 and Stdout.out == ""
+  expect run_on(coarse_job().with_range(1, 10)) == refusal(1, no_chart)
 }
 
 test "with no range, a gear that can be made is recommended in place of a smaller one" {
-  expect run_on(coarse_job) == 0
-  expect Stdout.out.contains("""
+  expect chart_of(coarse_job()).contains("""
     1 thread is missing. Add one new 28-tooth gear to make 1 possible:
 
     Thread  Pitch   Length  Match   A   B   C   D      Cuts  Error  Drive-stud  Stud-screw  Drive-screw
@@ -138,10 +152,8 @@ test "with no range, a gear that can be made is recommended in place of a smalle
 }
 
 // The one gear has 50 teeth, so another of n teeth cuts n / 50 mm or 50 / n mm.
-fn one_gear_job(pitches: [Str]) -> Text {
-  threads =
-    pitches.map(pitch => `{ "name": "T", "pitch": "?", "length_mm": 25 }`.replace("?", pitch))
-  `
+fn one_gear_lathe() -> JobFile {
+  source = `
     {
       "machine": {
         "lead": "1 mm", "module_mm": 1, "shaft_diameter_mm": 10, "clearance_mm": 0.5,
@@ -151,44 +163,42 @@ fn one_gear_job(pitches: [Str]) -> Text {
           "stud_to_screw": { "min": 30, "max": 200 }
         }
       },
-      "gears": [50],
-      "threads": [?]
+      "gears": [50]
     }
-    `.replace("?", threads.join(", "))
+    `
+  JobFile { source }
+}
+
+fn threads_of(pitches: [Str]) -> List<Text> {
+  pitches.map(pitch => "\{ \"name\": \"T\", \"pitch\": \"{pitch}\", \"length_mm\": 25 }")
 }
 
 test "with no range, a gear of 18 or 200 teeth is recommended, but not one of 17 or 201" {
-  expect run_on(one_gear_job(["0.34 mm", "0.36 mm", "4 mm"])) == 0
-  expect Stdout.out.contains("3 threads are missing. Add one new 18-tooth gear to make 1 possible")
-  expect run_on(one_gear_job(["0.34 mm", "4 mm", "4.02 mm", "50/201 mm"])) == 0
-  expect Stdout.out.contains("4 threads are missing. Add one new 200-tooth gear to make 1 possible")
-  expect run_on(one_gear_job(["0.34 mm", "4.02 mm"])) == 0
-  expect Stdout.out.contains(" missing. No single extra gear of 18 to 200 teeth would help.\n")
+  lathe = one_gear_lathe()
+  expect chart_of(lathe.with_threads(threads_of(["0.34 mm", "0.36 mm", "4 mm"])))
+    .contains("3 threads are missing. Add one new 18-tooth gear to make 1 possible")
+  expect chart_of(lathe.with_threads(threads_of(["0.34 mm", "4 mm", "4.02 mm", "50/201 mm"])))
+    .contains("4 threads are missing. Add one new 200-tooth gear to make 1 possible")
+  expect chart_of(lathe.with_threads(threads_of(["0.34 mm", "4.02 mm"])))
+    .contains(" missing. No single extra gear of 18 to 200 teeth would help.\n")
 }
 
 test "a thread's name can't add a line to the chart" {
-  expect run_on(job_json.replace("M10", `M10\nM12\u001b`)) == 0
-  expect Stdout.out.contains("M10\u{fffd}M12\u{fffd}  1.5 mm")
+  job = small_job().set("threads.0.name", `"M10\nM12\u001b"`)
+  expect chart_of(job).contains("M10\u{fffd}M12\u{fffd}  1.5 mm")
 }
 
 test "a mistake in the job exits with 2, and prints no chart" {
-  expect run_on(job_json.replace("[20,", "[0,")) == 2
-  expect Log.lines == [`change-gears: "gears[0]": must be 1 to 65535`] and Stdout.out == ""
+  expect run_on(small_job().set("gears.0", "0")) == refusal(2, `"gears[0]": must be 1 to 65535`)
 }
 
 test "a wrong answer from Python exits with 1, and prints no chart" {
   Matcher.best_trains.answer_next([two(20, 40), none])
-  expect run_on(job_json) == 1 and Stdout.out == ""
-}
-
-// Adds fields to the job's machine.
-fn with_fields(source: [u8], fields: Str) -> List<u8> {
-  source.replace(`"lead"`, fields + `, "lead"`)
+  expect run_on(small_job()) == refusal(1, no_chart)
 }
 
 test "with an idler, three gears take the place of four" {
-  expect run_on(with_fields(example, `"idler": true`)) == 0
-  expect Stdout.out == """
+  expect chart_of(example().with_idler()) == """
     Setup chart for a lead of 3 mm
 
     Thread      Pitch    Length  Match         A   B   C   D      Cuts      Error  Drive-stud  Stud-screw  Drive-screw
@@ -214,25 +224,8 @@ test "with an idler, three gears take the place of four" {
     """
 }
 
-// The tips of the 80 and the 70 are 1 mm apart.
-const fixed_shafts_job = `
-  {
-    "machine": {
-      "lead": "16 tpi", "module_mm": 1, "shaft_diameter_mm": 12, "clearance_mm": 1, "idler": true,
-      "spacing_mm": {
-        "drive_to_screw": { "min": 78, "max": 78 },
-        "drive_to_stud": { "min": 30, "max": 75 },
-        "stud_to_screw": { "min": 30, "max": 75 }
-      }
-    },
-    "gears": [20, 70, 80],
-    "threads": [{ "name": "7/16 UNC", "pitch": "14 tpi", "length_mm": 25 }]
-  }
-  `
-
 test "the ends of three gears may be just the clearance apart" {
-  expect run_on(fixed_shafts_job) == 0
-  expect Stdout.out == """
+  expect chart_of(fixed_shafts_job()) == """
     Setup chart for a lead of 16 tpi
 
     Thread    Pitch   Length  Match   A   B  C   D      Cuts  Error  Drive-stud  Stud-screw  Drive-screw
@@ -249,8 +242,8 @@ test "the ends of three gears may be just the clearance apart" {
 }
 
 test "ends that are any closer take four gears" {
-  expect run_on(fixed_shafts_job.replace(`"clearance_mm": 1`, `"clearance_mm": 1.000001`)) == 0
-  expect Stdout.out == """
+  job = fixed_shafts_job().set("machine.clearance_mm", "1.000001")
+  expect chart_of(job) == """
     Setup chart for a lead of 16 tpi
 
     Thread    Pitch   Length  Match    A  B  C  D  Cuts  Error  Drive-stud  Stud-screw  Drive-screw
@@ -269,25 +262,9 @@ test "ends that are any closer take four gears" {
     """
 }
 
-const handed_threads: List<Text> = [
-  `{ "name": "M6", "pitch": "1 mm", "length_mm": 30 }`,
-  `{ "name": "M6 LH", "pitch": "1 mm", "length_mm": 30, "hand": "left" }`,
-  `{ "name": "M10", "pitch": "1.5 mm", "length_mm": 60, "hand": "right" }`,
-  `{ "name": "M10 LH", "pitch": "1.5 mm", "length_mm": 60, "hand": "left" }`,
-  `{ "name": "1/2 UNC", "pitch": "13 tpi", "length_mm": 25, "tolerance_mm": 0.05 }`,
-  `{ "name": "Vise screw", "pitch": "8 tpi", "length_mm": 300, "tolerance_mm": 0.02, "hand": "left" }`,
-]
-
-// The example's machine and gears, with more fields and other threads.
-fn handed_job(fields: Str, threads: [Text]) -> List<u8> {
-  (start, _) = example.cut_bytes(`"threads"`)
-  concat([with_fields(start, fields), `"threads": [`, threads.join(", "), "] }"])
-}
-
 test "with a reverser, each row says how to set it" {
-  fields = `"idler": true, "direction": { "stud_cuts": "right", "reverser": true }`
-  expect run_on(handed_job(fields, handed_threads)) == 0
-  expect Stdout.out == """
+  lathe = example().with_idler().with_direction(stud_cuts: :right, reverser: true)
+  expect chart_of(lathe.with_threads(handed_threads)) == """
     Setup chart for a lead of 3 mm
 
     Thread      Pitch   Hand   Length  Match         A   B   C   D      Cuts      Error  Drive-stud  Stud-screw  Drive-screw  Reverser
@@ -311,9 +288,8 @@ test "with a reverser, each row says how to set it" {
 }
 
 test "with no reverser, a thread gets a setup of its own hand, or is missing" {
-  fields = `"idler": true, "direction": { "stud_cuts": "right", "reverser": false }`
-  expect run_on(handed_job(fields, handed_threads)) == 0
-  expect Stdout.out == """
+  lathe = example().with_idler().with_direction(stud_cuts: :right, reverser: false)
+  expect chart_of(lathe.with_threads(handed_threads)) == """
     Setup chart for a lead of 3 mm
 
     Thread      Pitch   Hand   Length  Match         A   B   C   D      Cuts      Error  Drive-stud  Stud-screw  Drive-screw
@@ -337,9 +313,8 @@ test "with no reverser, a thread gets a setup of its own hand, or is missing" {
 }
 
 test "on a machine whose stud cuts left, it takes two gears to cut right" {
-  fields = `"idler": false, "direction": { "stud_cuts": "left", "reverser": false }`
-  expect run_on(handed_job(fields, handed_threads[..4])) == 0
-  expect Stdout.out == """
+  lathe = example().set("machine.idler", "false").with_direction(stud_cuts: :left, reverser: false)
+  expect chart_of(lathe.with_threads(handed_threads[..4])) == """
     Setup chart for a lead of 3 mm
 
     Thread  Pitch   Hand   Length  Match     A   B   C   D      Cuts  Error  Drive-stud  Stud-screw  Drive-screw
@@ -360,12 +335,11 @@ test "on a machine whose stud cuts left, it takes two gears to cut right" {
 }
 
 test "a recommended idler's row says how to set the reverser" {
-  source = fixed_shafts_job
-    .replace("20, 70, 80", "40, 45")
-    .replace("7/16", "5/16")
-    .replace("14 tpi", "18 tpi")
-  expect run_on(with_fields(source, `"direction": { "stud_cuts": "left", "reverser": true }`)) == 0
-  expect Stdout.out == """
+  job = fixed_shafts_job()
+    .with_direction(stud_cuts: :left, reverser: true)
+    .with_gears([40, 45])
+    .with_threads([`{ "name": "5/16 UNC", "pitch": "18 tpi", "length_mm": 25 }`])
+  expect chart_of(job) == """
     Setup chart for a lead of 16 tpi
 
     Thread    Pitch   Hand   Length  Match    A  B  C  D  Cuts  Error  Drive-stud  Stud-screw  Drive-screw  Reverser
@@ -384,19 +358,12 @@ test "a recommended idler's row says how to set the reverser" {
 }
 
 test "a hand on a machine with no direction exits with 2, and prints no chart" {
-  expect run_on(handed_job(`"idler": true`, handed_threads[..2])) == 2 and Stdout.out == ""
-  expect Log.lines == [`change-gears: "threads[1].hand": needs the machine to have a direction`]
-}
-
-fn plate_of(source: [u8]) -> u8 {
-  Fs.files["job.json"] = copy source
-  Env.arguments = ["--plate", "job.json"]
-  main()
+  job = example().with_idler().with_threads(handed_threads[..2])
+  expect run_on(job) == refusal(2, `"threads[1].hand": needs the machine to have a direction`)
 }
 
 test "a plate has the threads that can be cut, and no extra gear is looked for" {
-  expect plate_of(example) == 0
-  expect Stdout.out == """
+  expect plate_of(example()) == """
     Change gears for a lead of 3 mm
 
     Pitch    Match         A   B   C   D      Error
@@ -415,15 +382,12 @@ test "a plate has the threads that can be cut, and no extra gear is looked for" 
   expect Matcher.best_trains_by_extra never called
 }
 
-// The machine with fixed shafts, with more gears and other threads.
-fn inch_job(threads: [Str]) -> Text {
-  (start, _) = fixed_shafts_job.cut_text(`"gears"`)
-  gears = `"gears": [20, 20, 30, 35, 40, 40, 45, 50, 55, 57, 60, 65, 80, 80]`
-  "{start}{gears}, \"threads\": [{threads.join(", ")}] }"
+fn inch_lathe() -> JobFile {
+  fixed_shafts_job().with_gears([20, 20, 30, 35, 40, 40, 45, 50, 55, 57, 60, 65, 80, 80])
 }
 
 test "a plate explains an idler" {
-  source = inch_job([
+  job = inch_lathe().with_threads([
     `{ "name": "1/2 UNC", "pitch": "13 tpi", "length_mm": 25 }`,
     `{ "name": "1/4 BSP", "pitch": "19 tpi", "length_mm": 25 }`,
     `{ "name": "M6", "pitch": "1 mm", "length_mm": 25, "tolerance_mm": 0.02 }`,
@@ -431,8 +395,7 @@ test "a plate explains an idler" {
     `{ "name": "1/4 UNC", "pitch": "20 tpi", "length_mm": 25 }`,
   ])
 
-  expect plate_of(source) == 0
-  expect Stdout.out == """
+  expect plate_of(job) == """
     Change gears for a lead of 16 tpi
 
     Pitch    Match         A   B   C   D      Error
@@ -450,7 +413,7 @@ test "a plate explains an idler" {
 }
 
 test "a plate leaves out a row only if it repeats an earlier one word for word" {
-  source = inch_job([
+  job = inch_lathe().with_threads([
     `{ "name": "1/4 UNC", "pitch": "20 tpi", "length_mm": 25 }`,
     `{ "name": "Acme", "pitch": "10 tpi", "length_mm": 150 }`,
     `{ "name": "1/2 UNF", "pitch": "20 tpi", "length_mm": 40 }`,
@@ -460,8 +423,7 @@ test "a plate leaves out a row only if it repeats an earlier one word for word" 
     `{ "name": "M16 fine", "pitch": "1.5 mm", "length_mm": 30, "tolerance_mm": 0.05 }`,
   ])
 
-  expect plate_of(source) == 0
-  expect Stdout.out == """
+  expect plate_of(job) == """
     Change gears for a lead of 16 tpi
 
     Pitch   Match         A   B   C   D      Error
@@ -479,10 +441,9 @@ test "a plate leaves out a row only if it repeats an earlier one word for word" 
 }
 
 test "a plate shows each hand that can be cut" {
-  fields = `"idler": true, "direction": { "stud_cuts": "right", "reverser": false }`
+  lathe = example().with_idler().with_direction(stud_cuts: :right, reverser: false)
   threads = [2, 3, 1, 0].map(index => handed_threads[index])
-  expect plate_of(handed_job(fields, threads)) == 0
-  expect Stdout.out == """
+  expect plate_of(lathe.with_threads(threads)) == """
     Change gears for a lead of 3 mm
 
     Pitch   Hand   Match   A   B  C   D
@@ -498,9 +459,9 @@ test "a plate shows each hand that can be cut" {
 }
 
 test "with a reverser, each of a plate's rows says how to set it" {
-  fields = `"idler": true, "direction": { "stud_cuts": "right", "reverser": true }`
-  expect plate_of(handed_job(fields, handed_threads + handed_threads)) == 0
-  expect Stdout.out == """
+  lathe = example().with_idler().with_direction(stud_cuts: :right, reverser: true)
+  job = lathe.with_threads(handed_threads + handed_threads)
+  expect plate_of(job) == """
     Change gears for a lead of 3 mm
 
     Pitch   Hand   Match         A   B   C   D      Error  Reverser
@@ -519,9 +480,9 @@ test "with a reverser, each of a plate's rows says how to set it" {
 }
 
 test "a plate with no rows has no reverser to set" {
-  fields = `"direction": { "stud_cuts": "right", "reverser": true }`
-  expect plate_of(handed_job(fields, handed_threads[5..])) == 0
-  expect Stdout.out.contains("\n\nPitch  Hand  Match  A  B  C  D\n\n")
+  lathe = example().with_direction(stud_cuts: :right, reverser: true)
+  expect plate_of(lathe.with_threads(handed_threads[5..]))
+    .contains("\n\nPitch  Hand  Match  A  B  C  D\n\n")
 }
 
 test "if every thread is missing, a plate's titles stand alone" {
@@ -530,8 +491,8 @@ test "if every thread is missing, a plate's titles stand alone" {
     `{ "name": "Feed screw", "pitch": "0.1 in", "length_mm": 400 }`,
   ]
 
-  expect plate_of(handed_job(`"idler": false`, threads[..each(0, 2)])) == 0
-  expect Stdout.out == """
+  job = example().set("machine.idler", "false").with_threads(threads[..each(0, 2)])
+  expect plate_of(job) == """
     Change gears for a lead of 3 mm
 
     Pitch  Match  A  B  C  D
@@ -544,37 +505,24 @@ test "if every thread is missing, a plate's titles stand alone" {
 }
 
 test "a mistake in the job exits with 2, and prints no plate" {
-  source = inch_job([`{ "name": "M6", "pitch": "1 mm", "length_mm": -30 }`])
-  expect plate_of(source.replace(` "idler": true,`, "")) == 2 and Stdout.out == ""
-  expect Log.lines == [`change-gears: "threads[0].length_mm": must be above 0`]
+  job = inch_lathe()
+    .without("machine.idler")
+    .with_threads([`{ "name": "M6", "pitch": "1 mm", "length_mm": -30 }`])
+  expect run_on(job, ["--plate"]) == refusal(2, `"threads[0].length_mm": must be above 0`)
 }
 
 test "a wrong answer from Python exits with 1, and prints no plate" {
   Matcher.best_trains.answer_next([two(20, 40), none])
-  expect plate_of(job_json) == 1 and Stdout.out == ""
-  expect Log.lines == ["change-gears: the search gave a wrong answer, so there's no plate"]
-}
-
-// Gives the job's machine other limits, under one of the three names.
-fn with_limits(source: [u8], name: Str, least: Length, most: Length) -> List<u8> {
-  (start, some(limits)) = source.cut_bytes(name) else panic("the job has those limits")
-  (_, some(rest)) = limits.cut('}') else panic("the limits end")
-  concat([start, "{name}\": \{ \"min\": {least}, \"max\": {most} }", rest])
-}
-
-// The example's machine, with other gears and threads.
-fn example_with(gears: [Int], threads: [Str]) -> List<u8> {
-  (start, _) = example.cut_bytes(`"gears"`)
-  concat([start, "\"gears\": {gears}, \"threads\": [{threads.join(", ")}] }"])
+  expect run_on(small_job(), ["--plate"])
+    == refusal(1, "the search gave a wrong answer, so there's no plate")
 }
 
 const m10 = `{ "name": "M10", "pitch": "1.5 mm", "length_mm": 60 }`
 const m64 = `{ "name": "M64", "pitch": "6 mm", "length_mm": 100 }`
 
 test "two gears that would cover the stud give way to four" {
-  source = with_limits(example, "stud_to_screw", 45, 60)
-  expect run_on(source) == 0
-  expect Stdout.out == """
+  job = example().with_limits("stud_to_screw", 45, 60)
+  expect chart_of(job) == """
     Setup chart for a lead of 3 mm
 
     Thread      Pitch    Length  Match         A   B   C   D      Cuts      Error  Drive-stud  Stud-screw  Drive-screw
@@ -598,13 +546,12 @@ test "two gears that would cover the stud give way to four" {
 
     """
 
-  expect plate_of(source) == 0 and Stdout.out.contains("\n1.5 mm   exact        25  50  40  40")
+  expect plate_of(job).contains("\n1.5 mm   exact        25  50  40  40")
 }
 
 test "the empty stud may have just the clearance from an extra gear" {
-  source = example_with([40], [m10])
-  expect run_on(with_limits(source, "stud_to_screw", 45, 71.5)) == 0
-  expect Stdout.out.contains("""
+  job = example().with_gears([40]).with_threads([m10])
+  expect chart_of(job.with_limits("stud_to_screw", 45, 71.5)).contains("""
     Thread  Pitch   Length  Match    A  B  C  D  Cuts  Error  Drive-stud  Stud-screw  Drive-screw
     M10     1.5 mm      60  missing
 
@@ -614,14 +561,13 @@ test "the empty stud may have just the clearance from an extra gear" {
     M10     1.5 mm      60  exact  40  -  -  80  1.500000      0           -           -           90
     """)
 
-  expect run_on(with_limits(source, "stud_to_screw", 45, 71.499999)) == 0
-  expect Stdout.out.contains(" missing. No single extra gear of 18 to 200 teeth would help.\n")
+  expect chart_of(job.with_limits("stud_to_screw", 45, 71.499999))
+    .contains(" missing. No single extra gear of 18 to 200 teeth would help.\n")
 }
 
 test "two gears that leave the stud no room may fit the other way round" {
-  source = example_with([40, 80], [m10, m64])
-  expect run_on(with_limits(source, "stud_to_screw", 45, 71.499999)) == 0
-  expect Stdout.out.contains("""
+  job = example().with_gears([40, 80]).with_threads([m10, m64])
+  expect chart_of(job.with_limits("stud_to_screw", 45, 71.499999)).contains("""
     Thread  Pitch   Length  Match     A  B  C   D      Cuts  Error  Drive-stud  Stud-screw  Drive-screw
     M10     1.5 mm      60  missing
     M64     6 mm       100  exact    80  -  -  40  6.000000      0           -           -           90
@@ -631,9 +577,11 @@ test "two gears that leave the stud no room may fit the other way round" {
 }
 
 test "the empty stud's place has to make a triangle with the shafts, which may be flat" {
-  source = with_limits(example_with([40, 45, 80, 90], [m10, m64]), "stud_to_screw", 45, 60)
-  expect run_on(with_limits(source, "drive_to_stud", 161.25, 200)) == 0
-  expect Stdout.out.contains("""
+  job = example()
+    .with_gears([40, 45, 80, 90])
+    .with_threads([m10, m64])
+    .with_limits("stud_to_screw", 45, 60)
+  expect chart_of(job.with_limits("drive_to_stud", 161.25, 200)).contains("""
     Thread  Pitch   Length  Match     A  B  C   D      Cuts  Error  Drive-stud  Stud-screw  Drive-screw
     M10     1.5 mm      60  missing
     M64     6 mm       100  exact    90  -  -  45  6.000000      0           -           -       101.25
@@ -643,16 +591,18 @@ test "the empty stud's place has to make a triangle with the shafts, which may b
 }
 
 test "on fixed shafts, two gears may run loose, and the ends of three never overlap" {
-  threads: List<Str> = [
+  threads: List<Text> = [
     `{ "name": "M12", "pitch": "1.75 mm", "length_mm": 80 }`,
     `{ "name": "M36", "pitch": "4 mm", "length_mm": 100 }`,
   ]
 
   // The shafts are 74 mm apart, where a 35 and a 60 with an idler would overlap.
-  source = example_with([20, 25, 30, 35, 40, 42, 56, 60], threads)
-    .replace(`"clearance_mm": 2`, `"clearance_mm": 0.25, "idler": true`)
-  expect run_on(with_limits(source, "drive_to_screw", 73.5, 74)) == 0
-  expect Stdout.out.contains("""
+  job = example()
+    .with_gears([20, 25, 30, 35, 40, 42, 56, 60])
+    .with_threads(threads)
+    .set("machine.clearance_mm", "0.25")
+    .with_idler()
+  expect chart_of(job.with_limits("drive_to_screw", 73.5, 74)).contains("""
     Thread  Pitch    Length  Match   A   B   C   D      Cuts  Error  Drive-stud  Stud-screw  Drive-screw
     M12     1.75 mm      80  exact  20  40  35  30  1.750000      0          45       48.75           74
     M36     4 mm        100  exact  56   -   -  42  4.000000      0           -           -         73.5
@@ -661,24 +611,24 @@ test "on fixed shafts, two gears may run loose, and the ends of three never over
     """)
 }
 
+fn example_with_127() -> JobFile {
+  example().with_gears([20, 25, 30, 35, 40, 40, 45, 50, 55, 60, 65, 80, 127])
+}
+
 const set_apart =
   "With gears on the stud, set A and D as far apart as the machine and the gears allow.\n"
 
 test "a plate says how far apart to set A and D, unless their limits are equal" {
   // These gears mesh from 85 to 110 mm, but the 127 is too near the lead screw below 104.75.
-  source = example.replace("65, 80", "65, 80, 127")
-  expect plate_of(with_limits(source, "drive_to_screw", each(85, 109.999999), 110)) == 0
-  expect Stdout.out.contains("\n8 tpi    exact        127  40  20  60")
-  expect Stdout.out.contains("so set the reverser to suit.\n" + set_apart)
-
-  Stdout.out.clear()
-  expect plate_of(with_limits(source, "drive_to_screw", 110, 110)) == 0
-  expect not Stdout.out.contains(set_apart)
+  job = example_with_127()
+  page = plate_of(job.with_limits("drive_to_screw", each(85, 109.999999), 110))
+  expect page.contains("\n8 tpi    exact        127  40  20  60")
+  expect page.contains("so set the reverser to suit.\n" + set_apart)
+  expect not plate_of(job.with_limits("drive_to_screw", 110, 110)).contains(set_apart)
 }
 
 test "a plate with an approximate row gives each row's error over 100 mm" {
-  expect plate_of(example.replace("65, 80", "65, 80, 127")) == 0
-  expect Stdout.out == """
+  expect plate_of(example_with_127()) == """
     Change gears for a lead of 3 mm
 
     Pitch    Match          A   B   C   D      Error
@@ -707,9 +657,9 @@ test "a plate's error comes before the reverser, and is the same for a thread of
     `{ "name": "5/8 UNC", "pitch": "11 tpi", "length_mm": 20, "tolerance_mm": 0.1 }`,
   ]
 
-  fields = `"idler": true, "direction": { "stud_cuts": "right", "reverser": true }`
-  expect plate_of(with_limits(handed_job(fields, threads), "drive_to_screw", 90, 90)) == 0
-  expect Stdout.out == """
+  lathe = example().with_idler().with_direction(stud_cuts: :right, reverser: true)
+  job = lathe.with_limits("drive_to_screw", 90, 90).with_threads(threads)
+  expect plate_of(job) == """
     Change gears for a lead of 3 mm
 
     Pitch   Hand   Match         A   B   C   D      Error  Reverser
