@@ -1,7 +1,9 @@
 import ./gears { Train }
 import ./hands { Direction, Hand }
+import ./job_files { JobFile, coarse_job }
 import ./jobs { TeethRange }
 import ./machine { Length, Limits, Machine, Spacing }
+import ./main { chart_of }
 import ./matcher { Matcher }
 import ./model { Purchase, SmallJob, VariedJob, VariedThread }
 import ./samples { any_size, lathe, thread, three, two, with_hands, with_idler }
@@ -237,4 +239,82 @@ test "a gear that would cut only the other hand isn't recommended, even if Pytho
 
   Matcher.best_trains_by_extra.answer_next(Map.of_pairs([(20, [some(three(30, 20, 36))])]))
   expect extra_for(with_hands(job, direction, [:left])) fails setups.WrongAnswer {}
+}
+
+// The tests below run the whole command, so the range and the shafts are read from a job's file.
+
+// The one gear has 50 teeth, so another of n teeth cuts n / 50 mm or 50 / n mm.
+fn one_gear_lathe() -> JobFile {
+  source = `
+    {
+      "machine": {
+        "lead": "1 mm", "module_mm": 1, "shaft_diameter_mm": 10, "clearance_mm": 0.5,
+        "spacing_mm": {
+          "drive_to_screw": { "min": 30, "max": 200 },
+          "drive_to_stud": { "min": 30, "max": 200 },
+          "stud_to_screw": { "min": 30, "max": 200 }
+        }
+      },
+      "gears": [50]
+    }
+    `
+  JobFile { source }
+}
+
+fn threads_of(pitches: [Str]) -> List<Text> {
+  pitches.map(pitch => "\{ \"name\": \"T\", \"pitch\": \"{pitch}\", \"length_mm\": 25 }")
+}
+
+test "with no range, a gear of 18 or 200 teeth is recommended, but not one of 17 or 201" {
+  lathe = one_gear_lathe()
+  expect chart_of(lathe.with_threads(threads_of(["0.34 mm", "0.36 mm", "4 mm"])))
+    .contains("3 threads are missing. Add one new 18-tooth gear to make 1 possible")
+  expect chart_of(lathe.with_threads(threads_of(["0.34 mm", "4 mm", "4.02 mm", "50/201 mm"])))
+    .contains("4 threads are missing. Add one new 200-tooth gear to make 1 possible")
+  expect chart_of(lathe.with_threads(threads_of(["0.34 mm", "4.02 mm"])))
+    .contains(" missing. No single extra gear of 18 to 200 teeth would help.\n")
+}
+
+test "with no range, a gear that can be made is recommended in place of a smaller one" {
+  expect chart_of(coarse_job()).contains("""
+    1 thread is missing. Add one new 28-tooth gear to make 1 possible:
+
+    Thread  Pitch   Length  Match   A   B   C   D      Cuts  Error  Drive-stud  Stud-screw  Drive-screw
+    T1      0.7 mm      25  exact  20  60  28  80  0.700000      0         120         162          220
+    """)
+}
+
+test "a new gear that can't go on the shaft isn't recommended, though it's in the range" {
+  job = coarse_job().set("machine.shaft_diameter_mm", each("14", "13.5")).with_range(1, 10)
+  expect chart_of(job).contains(" missing. No single extra gear of 1 to 10 teeth would help.\n")
+}
+
+test "a new gear whose roots are just wider than the shaft is recommended" {
+  job = coarse_job().set("machine.shaft_diameter_mm", "13.499999").with_range(1, 10)
+  expect chart_of(job).contains("""
+    1 thread is missing. Add one new 7-tooth gear to make 1 possible:
+
+    Thread  Pitch   Length  Match  A  B  C   D      Cuts  Error  Drive-stud  Stud-screw  Drive-screw
+    T1      0.7 mm      25  exact  7  -  -  60  0.700000      0           -           -        100.5
+    """)
+}
+
+test "a gear that's owned is used, and another is recommended, whatever its roots" {
+  job = coarse_job().with_gears([7, 60, 60]).with_threads([
+    `{ "name": "T1", "pitch": "0.7 mm", "length_mm": 25 }`,
+    `{ "name": "T2", "pitch": "49/600 mm", "length_mm": 25 }`,
+  ])
+
+  expect chart_of(job.with_range(1, 10)).contains("""
+    T1      0.7 mm         25  exact    7  -  -  60  0.700000      0           -           -        100.5
+    T2      49/600 mm      25  missing
+
+    1 thread is missing. Add one more 7-tooth gear to make 1 possible:
+
+    Thread  Pitch      Length  Match  A   B  C   D      Cuts  Error  Drive-stud  Stud-screw  Drive-screw
+    T2      49/600 mm      25  exact  7  60  7  60  0.081667      0       100.5       100.5          201
+    """)
+
+  expect chart_of(job.with_range(8, 10))
+    .contains(" missing. No single extra gear of 8 to 10 teeth would help.\n")
 }

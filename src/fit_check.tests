@@ -1,3 +1,5 @@
+import ./job_files { example, fixed_shafts_job }
+import ./main { chart_of, plate_of }
 import ./samples { four, idler_lathe, lathe, three, two }
 
 fn fits(train: Train) -> Bool { lathe().span_for(train) is not none }
@@ -117,4 +119,138 @@ test "the shafts are set as far apart as three gears and the limits allow" {
   expect idler_lathe().span_for(three(30, 45, 40)) == 70 * distance_per_millimeter
   expect idler_lathe().stud_for(three(30, 45, 40))
     == Stud { from_drive: 75_000_000, from_screw: 85_000_000 }  // 37.5 mm and 42.5 mm
+}
+
+// The tests below run the whole command, to see that its pages keep to the check.
+
+const m10 = `{ "name": "M10", "pitch": "1.5 mm", "length_mm": 60 }`
+const m64 = `{ "name": "M64", "pitch": "6 mm", "length_mm": 100 }`
+
+test "two gears that would cover the stud give way to four" {
+  job = example().with_limits("stud_to_screw", 45, 60)
+  expect chart_of(job) == """
+    Setup chart for a lead of 3 mm
+
+    Thread      Pitch    Length  Match         A   B   C   D      Cuts      Error  Drive-stud  Stud-screw  Drive-screw
+    M6          1 mm         30  exact        20  40  30  45  1.000000          0          45       56.25       101.25
+    M10         1.5 mm       60  exact        25  50  40  40  1.500000          0       56.25          60          110
+    M12         1.75 mm      80  exact        20  40  35  30  1.750000          0          45       48.75        93.75
+    1/2 UNC     13 tpi       25  approximate  65  40  20  50  1.950000  -0.049213       78.75        52.5          110
+    Vise screw  8 tpi       300  missing
+    Feed screw  0.1 in      400  missing
+    Micrometer  40 tpi       25  missing
+
+    3 threads are missing. Add one new 127-tooth gear to make 2 possible:
+
+    Thread      Pitch   Length  Match    A   B   C   D      Cuts  Error  Drive-stud  Stud-screw  Drive-screw
+    Vise screw  8 tpi      300  exact  127  40  20  60  3.175000      0      125.25          60          110
+    Feed screw  0.1 in     400  exact  127  50  20  60  2.540000      0      132.75          60          110
+
+    A is on the drive shaft, B and C are on the stud, and D is on the lead screw.
+    Two gears turn the screw the other way from four, so set the reverser to suit.
+    Lengths are in mm. Error is over the whole length, and + means too long.
+
+    """
+
+  expect plate_of(job).contains("\n1.5 mm   exact        25  50  40  40")
+}
+
+test "the empty stud may have just the clearance from an extra gear" {
+  job = example().with_gears([40]).with_threads([m10])
+  expect chart_of(job.with_limits("stud_to_screw", 45, 71.5)).contains("""
+    Thread  Pitch   Length  Match    A  B  C  D  Cuts  Error  Drive-stud  Stud-screw  Drive-screw
+    M10     1.5 mm      60  missing
+
+    1 thread is missing. Add one new 80-tooth gear to make 1 possible:
+
+    Thread  Pitch   Length  Match   A  B  C   D      Cuts  Error  Drive-stud  Stud-screw  Drive-screw
+    M10     1.5 mm      60  exact  40  -  -  80  1.500000      0           -           -           90
+    """)
+
+  expect chart_of(job.with_limits("stud_to_screw", 45, 71.499999))
+    .contains(" missing. No single extra gear of 18 to 200 teeth would help.\n")
+}
+
+test "two gears that leave the stud no room may fit the other way round" {
+  job = example().with_gears([40, 80]).with_threads([m10, m64])
+  expect chart_of(job.with_limits("stud_to_screw", 45, 71.499999)).contains("""
+    Thread  Pitch   Length  Match     A  B  C   D      Cuts  Error  Drive-stud  Stud-screw  Drive-screw
+    M10     1.5 mm      60  missing
+    M64     6 mm       100  exact    80  -  -  40  6.000000      0           -           -           90
+
+    1 thread is missing. No single extra gear of 18 to 200 teeth would help.
+    """)
+}
+
+test "the empty stud's place has to make a triangle with the shafts, which may be flat" {
+  job = example()
+    .with_gears([40, 45, 80, 90])
+    .with_threads([m10, m64])
+    .with_limits("stud_to_screw", 45, 60)
+  expect chart_of(job.with_limits("drive_to_stud", 161.25, 200)).contains("""
+    Thread  Pitch   Length  Match     A  B  C   D      Cuts  Error  Drive-stud  Stud-screw  Drive-screw
+    M10     1.5 mm      60  missing
+    M64     6 mm       100  exact    90  -  -  45  6.000000      0           -           -       101.25
+
+    1 thread is missing. No single extra gear of 18 to 200 teeth would help.
+    """)
+}
+
+test "the ends of three gears may be just the clearance apart" {
+  expect chart_of(fixed_shafts_job()) == """
+    Setup chart for a lead of 16 tpi
+
+    Thread    Pitch   Length  Match   A   B  C   D      Cuts  Error  Drive-stud  Stud-screw  Drive-screw
+    7/16 UNC  14 tpi      25  exact  80  20  -  70  1.814286      0          50          45           78
+
+    No thread is missing, so no extra gear is needed.
+
+    A is on the drive shaft, B and C are on the stud, and D is on the lead screw.
+    B without C is an idler, which meshes with both A and D.
+    Two gears turn the screw the other way from three or four, so set the reverser to suit.
+    Lengths are in mm. Error is over the whole length, and + means too long.
+
+    """
+}
+
+test "ends that are any closer take four gears" {
+  job = fixed_shafts_job().set("machine.clearance_mm", "1.000001")
+  expect chart_of(job) == """
+    Setup chart for a lead of 16 tpi
+
+    Thread    Pitch   Length  Match    A  B  C  D  Cuts  Error  Drive-stud  Stud-screw  Drive-screw
+    7/16 UNC  14 tpi      25  missing
+
+    1 thread is missing. Add one more 20-tooth gear to make 1 possible:
+
+    Thread    Pitch   Length  Match   A   B   C   D      Cuts  Error  Drive-stud  Stud-screw  Drive-screw
+    7/16 UNC  14 tpi      25  exact  80  20  20  70  1.814286      0          50          45           78
+
+    A is on the drive shaft, B and C are on the stud, and D is on the lead screw.
+    B without C is an idler, which meshes with both A and D.
+    Two gears turn the screw the other way from three or four, so set the reverser to suit.
+    Lengths are in mm. Error is over the whole length, and + means too long.
+
+    """
+}
+
+test "on fixed shafts, two gears may run loose, and the ends of three never overlap" {
+  threads: List<Text> = [
+    `{ "name": "M12", "pitch": "1.75 mm", "length_mm": 80 }`,
+    `{ "name": "M36", "pitch": "4 mm", "length_mm": 100 }`,
+  ]
+
+  // The shafts are 74 mm apart, where a 35 and a 60 with an idler would overlap.
+  job = example()
+    .with_gears([20, 25, 30, 35, 40, 42, 56, 60])
+    .with_threads(threads)
+    .set("machine.clearance_mm", "0.25")
+    .with_idler()
+  expect chart_of(job.with_limits("drive_to_screw", 73.5, 74)).contains("""
+    Thread  Pitch    Length  Match   A   B   C   D      Cuts  Error  Drive-stud  Stud-screw  Drive-screw
+    M12     1.75 mm      80  exact  20  40  35  30  1.750000      0          45       48.75           74
+    M36     4 mm        100  exact  56   -   -  42  4.000000      0           -           -         73.5
+
+    No thread is missing, so no extra gear is needed.
+    """)
 }

@@ -72,6 +72,30 @@ pub fn fixed_shafts_job() -> JobFile {
   JobFile { source }
 }
 
+// That machine with more gears, for a test to give its own threads.
+pub fn inch_lathe() -> JobFile {
+  fixed_shafts_job().with_gears([20, 20, 30, 35, 40, 40, 45, 50, 55, 57, 60, 65, 80, 80])
+}
+
+// At module 3, a 7-tooth gear is 13.5 mm across the roots of its teeth.
+pub fn coarse_job() -> JobFile {
+  source = `
+    {
+      "machine": {
+        "lead": "6 mm", "module_mm": 3, "shaft_diameter_mm": 14, "clearance_mm": 0.5,
+        "spacing_mm": {
+          "drive_to_screw": { "min": 90, "max": 220 },
+          "drive_to_stud": { "min": 60, "max": 270 },
+          "stud_to_screw": { "min": 60, "max": 270 }
+        }
+      },
+      "gears": [20, 40, 60, 80],
+      "threads": [{ "name": "T1", "pitch": "0.7 mm", "length_mm": 25 }]
+    }
+    `
+  JobFile { source }
+}
+
 pub const handed_threads: List<Text> = [
   `{ "name": "M6", "pitch": "1 mm", "length_mm": 30 }`,
   `{ "name": "M6 LH", "pitch": "1 mm", "length_mm": 30, "hand": "left" }`,
