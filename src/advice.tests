@@ -1,6 +1,6 @@
 import ./gears { Train }
 import ./hands { Direction, Hand }
-import ./job_files { JobFile, coarse_job }
+import ./job_files { JobFile, coarse_job, small_job }
 import ./jobs { TeethRange }
 import ./machine { Length, Limits, Machine, Spacing }
 import ./main { chart_of }
@@ -317,4 +317,27 @@ test "a gear that's owned is used, and another is recommended, whatever its root
 
   expect chart_of(job.with_range(8, 10))
     .contains(" missing. No single extra gear of 8 to 10 teeth would help.\n")
+}
+
+test "a gear that's exact is recommended over smaller ones that are within the tolerance" {
+  job = small_job()
+    .with_gears([40])
+    .with_threads([`{ "name": "M10", "pitch": "1.5 mm", "length_mm": 10, "tolerance_mm": 1 }`])
+
+  expect chart_of(job) == """
+    Setup chart for a lead of 3 mm
+
+    Thread  Pitch   Length  Match    A  B  C  D  Cuts  Error  Drive-stud  Stud-screw  Drive-screw
+    M10     1.5 mm      10  missing
+
+    1 thread is missing. Add one new 80-tooth gear to make 1 possible:
+
+    Thread  Pitch   Length  Match   A  B  C   D      Cuts  Error  Drive-stud  Stud-screw  Drive-screw
+    M10     1.5 mm      10  exact  40  -  -  80  1.500000      0           -           -           60
+
+    A is on the drive shaft, B and C are on the stud, and D is on the lead screw.
+    Two gears turn the screw the other way from four, so set the reverser to suit.
+    Lengths are in mm. Error is over the whole length, and + means too long.
+
+    """
 }

@@ -30,6 +30,51 @@ test "a job's chart is printed" {
     """
 }
 
+test "an error may equal the tolerance either way, and two threads may share a name" {
+  job = small_job().with_gears([50, 50]).with_threads([
+    `{ "name": "Worm", "pitch": "2.5 mm", "length_mm": 10, "tolerance_mm": 2 }`,
+    `{ "name": "Worm", "pitch": "3.75 mm", "length_mm": 10, "tolerance_mm": 2 }`,
+    `{ "name": "Tight worm", "pitch": "2.5 mm", "length_mm": 10, "tolerance_mm": 1.999999 }`,
+  ])
+
+  expect chart_of(job) == """
+    Setup chart for a lead of 3 mm
+
+    Thread      Pitch    Length  Match         A  B  C   D      Cuts      Error  Drive-stud  Stud-screw  Drive-screw
+    Worm        2.5 mm       10  approximate  50  -  -  50  3.000000  +2.000000           -           -           50
+    Worm        3.75 mm      10  approximate  50  -  -  50  3.000000  -2.000000           -           -           50
+    Tight worm  2.5 mm       10  missing
+
+    1 thread is missing. Add one new 60-tooth gear to make 1 possible:
+
+    Thread      Pitch   Length  Match   A  B  C   D      Cuts  Error  Drive-stud  Stud-screw  Drive-screw
+    Tight worm  2.5 mm      10  exact  50  -  -  60  2.500000      0           -           -           55
+
+    A is on the drive shaft, B and C are on the stud, and D is on the lead screw.
+    Two gears turn the screw the other way from four, so set the reverser to suit.
+    Lengths are in mm. Error is over the whole length, and + means too long.
+
+    """
+}
+
+test "a job with no gears and no threads still has a chart" {
+  lathe = small_job().with_idler().with_direction(stud_cuts: :right, reverser: true)
+  job = lathe.with_gears([]).with_threads([])
+
+  expect chart_of(job) == """
+    Setup chart for a lead of 3 mm
+
+    Thread  Pitch  Hand  Length  Match  A  B  C  D  Cuts  Error  Drive-stud  Stud-screw  Drive-screw  Reverser
+
+    No thread is missing, so no extra gear is needed.
+
+    A is on the drive shaft, B and C are on the stud, and D is on the lead screw.
+    B without C is an idler, which meshes with both A and D.
+    Lengths are in mm. Error is over the whole length, and + means too long.
+
+    """
+}
+
 test "a thread's name can't add a line to the chart" {
   job = small_job().set("threads.0.name", `"M10\nM12\u001b"`)
   expect chart_of(job).contains("M10\u{fffd}M12\u{fffd}  1.5 mm")

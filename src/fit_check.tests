@@ -1,4 +1,4 @@
-import ./job_files { example, fixed_shafts_job }
+import ./job_files { example, fixed_shafts_job, small_job }
 import ./main { chart_of, plate_of }
 import ./samples { four, idler_lathe, lathe, three, two }
 
@@ -253,4 +253,66 @@ test "on fixed shafts, two gears may run loose, and the ends of three never over
 
     No thread is missing, so no extra gear is needed.
     """)
+}
+
+test "a module that's rounded down meshes on fixed shafts with a little play" {
+  lathe = small_job()
+    .set("machine.lead", `"8 tpi"`)
+    .set("machine.module_mm", "1.411111")
+    .set("machine.shaft_diameter_mm", "16")
+    .with_limits("drive_to_screw", 101.599, 101.6)
+    .with_limits("drive_to_stud", 40, 120)
+    .with_limits("stud_to_screw", 40, 120)
+  job = lathe.with_gears([24, 32, 45, 48, 48, 96]).with_threads([
+    `{ "name": "3/8 UNC", "pitch": "16 tpi", "length_mm": 25.4 }`,
+    `{ "name": "Acme", "pitch": "1/4 in", "length_mm": 152.4 }`,
+    `{ "name": "3/4 UNC", "pitch": "10 tpi", "length_mm": 38.1 }`,
+    `{ "name": "10-24", "pitch": "24 tpi", "length_mm": 12.7 }`,
+  ])
+
+  expect chart_of(job) == """
+    Setup chart for a lead of 8 tpi
+
+    Thread   Pitch   Length  Match   A   B   C   D      Cuts  Error  Drive-stud  Stud-screw  Drive-screw
+    3/8 UNC  16 tpi    25.4  exact  48   -   -  96  1.587500      0           -           -   101.599992
+    Acme     1/4 in   152.4  exact  96   -   -  48  6.350000      0           -           -   101.599992
+    3/4 UNC  10 tpi    38.1  exact  24  45  48  32  2.540000      0  48.6833295    56.44444        101.6
+    10-24    24 tpi    12.7  exact  24  48  32  48  1.058333      0   50.799996    56.44444        101.6
+
+    No thread is missing, so no extra gear is needed.
+
+    A is on the drive shaft, B and C are on the stud, and D is on the lead screw.
+    Two gears turn the screw the other way from four, so set the reverser to suit.
+    Lengths are in mm. Error is over the whole length, and + means too long.
+
+    """
+}
+
+test "an extra gear on the stud may have just the clearance, where no shaft can move" {
+  lathe = small_job()
+    .with_limits("drive_to_screw", 92, 92)
+    .with_limits("drive_to_stud", 35, 35)
+    .with_limits("stud_to_screw", 57, 57)
+  job = lathe.with_gears([30, 40, 55, 59, 60]).with_threads([
+    `{ "name": "T1", "pitch": "2.025 mm", "length_mm": 50 }`,
+    `{ "name": "T2", "pitch": "495/236 mm", "length_mm": 50 }`,
+  ])
+
+  expect chart_of(job) == """
+    Setup chart for a lead of 3 mm
+
+    Thread  Pitch       Length  Match    A  B  C  D  Cuts  Error  Drive-stud  Stud-screw  Drive-screw
+    T1      2.025 mm        50  missing
+    T2      495/236 mm      50  missing
+
+    2 threads are missing. Add one new 54-tooth gear to make 1 possible:
+
+    Thread  Pitch     Length  Match   A   B   C   D      Cuts  Error  Drive-stud  Stud-screw  Drive-screw
+    T1      2.025 mm      50  exact  30  40  54  60  2.025000      0          35          57           92
+
+    A is on the drive shaft, B and C are on the stud, and D is on the lead screw.
+    Two gears turn the screw the other way from four, so set the reverser to suit.
+    Lengths are in mm. Error is over the whole length, and + means too long.
+
+    """
 }

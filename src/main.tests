@@ -48,6 +48,16 @@ test "a mistake in the job exits with 2, and prints no plate" {
   expect run_on(job, ["--plate"]) == refusal(2, `"threads[0].length_mm": must be above 0`)
 }
 
+test "a misspelled field exits with 2, and is named" {
+  job = small_job()
+    .with_gears([40, 80])
+    .with_threads([`{ "name": "M10", "pitch": "1.5 mm", "length_mm": 60, "tolerence_mm": 0.05 }`])
+
+  outcome = run_on(job)
+  expect outcome.exit_code == 2 and outcome.out == ""
+  expect outcome.log is [line] and line.contains("tolerence_mm")
+}
+
 test "a hand on a machine with no direction exits with 2, and prints no chart" {
   job = example().with_idler().with_threads(handed_threads[..2])
   expect run_on(job) == refusal(2, `"threads[1].hand": needs the machine to have a direction`)

@@ -1,4 +1,4 @@
-import ./job_files { JobFile, example, handed_threads, inch_lathe }
+import ./job_files { JobFile, example, handed_threads, inch_lathe, small_job }
 import ./main { plate_of }
 import ./matcher { Matcher }
 import ./model { VariedJob }
@@ -122,6 +122,31 @@ test "a plate shows each hand that can be cut" {
     """
 }
 
+test "with no reverser, a plate may give the same ends with an idler for the other hand" {
+  lathe = small_job().with_idler().with_direction(stud_cuts: :left, reverser: false)
+  job = lathe.with_gears([20, 21, 29, 40, 41, 42, 70]).with_threads([
+    `{ "name": "M10 LH", "pitch": "1.5 mm", "length_mm": 60, "hand": "left" }`,
+    `{ "name": "M10", "pitch": "1.5 mm", "length_mm": 60 }`,
+    `{ "name": "5 tpi", "pitch": "5 tpi", "length_mm": 50, "tolerance_mm": 1 }`,
+    `{ "name": "5 tpi LH", "pitch": "5 tpi", "length_mm": 50, "tolerance_mm": 1, "hand": "left" }`,
+  ])
+
+  expect plate_of(job) == """
+    Change gears for a lead of 3 mm
+
+    Pitch   Hand   Match         A   B  C   D      Error
+    1.5 mm  left   exact        21  29  -  42          0
+    5 tpi   right  approximate  70   -  -  41  +0.825812
+    5 tpi   left   approximate  70  20  -  41  +0.825812
+
+    A is on the drive shaft, B and C are on the stud, and D is on the lead screw.
+    B without C is an idler, which meshes with both A and D.
+    With gears on the stud, set A and D as far apart as the machine and the gears allow.
+    Error is in mm for each 100 mm of thread, and + means too long.
+
+    """
+}
+
 test "with a reverser, each of a plate's rows says how to set it" {
   lathe = example().with_idler().with_direction(stud_cuts: :right, reverser: true)
   job = lathe.with_threads(handed_threads + handed_threads)
@@ -147,6 +172,23 @@ test "a plate with no rows has no reverser to set" {
   lathe = example().with_direction(stud_cuts: :right, reverser: true)
   expect plate_of(lathe.with_threads(handed_threads[5..]))
     .contains("\n\nPitch  Hand  Match  A  B  C  D\n\n")
+}
+
+test "with no rows, fixed shafts and a direction, a plate's legend is one line" {
+  lathe = small_job()
+    .with_limits("drive_to_screw", 60, 60)
+    .with_direction(stud_cuts: :left, reverser: true)
+  job = lathe.with_gears([40, 80])
+    .with_threads([`{ "name": "Vise screw", "pitch": "8 tpi", "length_mm": 300, "hand": "left" }`])
+
+  expect plate_of(job) == """
+    Change gears for a lead of 3 mm
+
+    Pitch  Hand  Match  A  B  C  D
+
+    A is on the drive shaft, B and C are on the stud, and D is on the lead screw.
+
+    """
 }
 
 test "a plate with an approximate row gives each row's error over 100 mm" {
