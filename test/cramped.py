@@ -1,33 +1,12 @@
 #!/usr/bin/env python3
 """Times $PROGRAM with a full set of gears, on machines where many pairs mesh but few trains fit."""
-import json
-import os
 import random
-import subprocess
-from pathlib import Path
 
-from reference import ANY_SIZE
+from program import run
+from sample_jobs import ANY_SIZE, FULL_SET, example, threads_of, with_limits
 
-EXAMPLE = json.loads((Path(__file__).parent.parent / "examples/lathe.json").read_text())
-GEARS = list(range(20, 121))
+MACHINE = example("lathe")["machine"]
 MAX_SECONDS = 60  # many times what a job needs, so that a slow machine passes
-
-
-def chart(spacing, pitches, tolerance):
-    limits = {name: {"min": low, "max": high} for name, (low, high) in spacing.items()}
-    source = json.dumps({
-        "machine": EXAMPLE["machine"] | {"spacing_mm": EXAMPLE["machine"]["spacing_mm"] | limits},
-        "gears": GEARS,
-        "extra_gear": ANY_SIZE,
-        "threads": [{"name": "t", "pitch": pitch, "length_mm": 25, "tolerance_mm": tolerance} for pitch in pitches],
-    })
-    print(source, flush=True)
-    return subprocess.check_output([os.environ["PROGRAM"]], input=source, text=True, timeout=MAX_SECONDS)
-
-
-# With 850 typed for 85, no train reaches the lead screw.
-mistyped = chart({"drive_to_screw": (850, 1100)}, [f"{count} tpi" for count in range(8, 28)], tolerance=0.25)
-assert "20 threads are missing. No single extra gear of 1 to 65535 teeth would help." in mistyped
 
 # Each of these rules out most trains in its own way, though their pairs mesh.
 WIDE = (45, 300)
@@ -45,4 +24,7 @@ CRAMPED = [
 
 for seed, spacing in enumerate(2 * CRAMPED):
     rng = random.Random(seed)
-    chart(spacing(rng), [f"{rng.randint(4, 40)} tpi" for _ in range(5)], tolerance=rng.choice([0.25, 1]))
+    machine = with_limits(MACHINE, **spacing(rng))
+    pitches = [f"{rng.randint(4, 40)} tpi" for _ in range(5)]
+    threads = threads_of(pitches, length_mm=25, tolerance_mm=rng.choice([0.25, 1]))
+    run({"machine": machine, "gears": FULL_SET, "extra_gear": ANY_SIZE, "threads": threads}, timeout=MAX_SECONDS)

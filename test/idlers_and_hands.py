@@ -1,33 +1,24 @@
 #!/usr/bin/env python3
 """Compares $PROGRAM's whole chart with the reference's, on jobs with idlers and hands. Pass a number to try more."""
-import random
-import sys
-from collections import Counter
-
-from random_jobs import random_job_with_hands
-from reference import checked_chart
+from compare import checked_chart
+from program import gears_in
+from random_jobs import random_job_with_hands, seeded_jobs
 
 
-def outcomes(job):
-    """Yields the kinds of setup that the job's chart has."""
-    extra, direction = None, job["machine"].get("direction")
-    for cells in map(str.split, checked_chart(job)):
-        if "Add" in cells:
-            kind, extra = cells[-7], cells[-6].removesuffix("-tooth")
-        elif "exact" in cells or "approximate" in cells:
-            gears = [teeth for teeth in (cells[6:10] if direction else cells[5:9]) if teeth != "-"]
-            yield len(gears), "no direction" if not direction else cells[-1] if direction["reverser"] else "no reverser"
-            if extra and len(gears) == 3:
-                yield kind, "idler" if gears[1] == extra else "end"
+def outcomes(chart):
+    """Yields the kinds of setup that a chart has, and where the extra gear goes in a train of three."""
+    for row in chart.setups():
+        yield len(gears_in(row)), row.get("Reverser", "no reverser") if "Hand" in row else "no direction"
+
+    for row in chart.gained:
+        if len(gears_in(row)) == 3:
+            yield chart.advice.kind, "idler" if int(row["B"]) == chart.advice.teeth else "end"
 
 
-seen = Counter()
-for seed in range(int(sys.argv[1]) if sys.argv[1:] else 100):
-    seen.update(outcomes(random_job_with_hands(random.Random(seed))))
+seen = {outcome for job in seeded_jobs(random_job_with_hands, 100) for outcome in outcomes(checked_chart(job))}
 
 # Jobs in which nothing could be cut would agree too.
-print(seen)
-assert seen.keys() >= {
+assert seen >= {
     *((count, turning) for count in (2, 3, 4) for turning in ("no direction", "no reverser", "forward", "reverse")),
     ("new", "idler"), ("new", "end"),
-}
+}, seen

@@ -3,32 +3,30 @@
 from collections import Counter
 from fractions import Fraction
 
-from reference import ANY_SIZE, checked_chart
+from compare import checked_chart
+from program import gears_in
+from sample_jobs import ANY_SIZE, FULL_SET
 
-GEARS = list(range(20, 121))
 LEAD, LENGTH, TOLERANCE = 6, 100, Fraction("0.0005")
 SPACING = {"drive_to_stud": (30, 150), "stud_to_screw": (30, 150), "drive_to_screw": (60, 100)}
 PITCHES = {f"inch{step}": f"{4 + step / 4} tpi" for step in range(90)}
 PITCHES |= {f"metric{step}": f"{1 + step / 4} mm" for step in range(10)}
 
-
-def run():
-    job = {
-        "machine": {
-            "lead": f"{LEAD} mm",
-            "module_mm": 1,
-            "shaft_diameter_mm": 12,
-            "clearance_mm": 1,
-            "spacing_mm": {name: {"min": low, "max": high} for name, (low, high) in SPACING.items()},
-        },
-        "gears": GEARS,
-        "extra_gear": ANY_SIZE,
-        "threads": [
-            {"name": name, "pitch": pitch, "length_mm": LENGTH, "tolerance_mm": float(TOLERANCE)}
-            for name, pitch in PITCHES.items()
-        ],
-    }
-    return checked_chart(job)
+JOB = {
+    "machine": {
+        "lead": f"{LEAD} mm",
+        "module_mm": 1,
+        "shaft_diameter_mm": 12,
+        "clearance_mm": 1,
+        "spacing_mm": {name: {"min": low, "max": high} for name, (low, high) in SPACING.items()},
+    },
+    "gears": FULL_SET,
+    "extra_gear": ANY_SIZE,
+    "threads": [
+        {"name": name, "pitch": pitch, "length_mm": LENGTH, "tolerance_mm": float(TOLERANCE)}
+        for name, pitch in PITCHES.items()
+    ],
+}
 
 
 def check_fit(gears, distances):
@@ -49,39 +47,36 @@ def check_fit(gears, distances):
         assert distance - Fraction(teeth + 2, 2) - 6 >= 1
 
 
-def check_setup(cells, inventory):
-    _, number, unit, _, label, a, b, c, d, cuts, shown_error, *distances = cells
-    gears = [int(teeth) for teeth in (a, b, c, d) if teeth != "-"]
+def check_setup(row, inventory):
+    assert row["Pitch"] == PITCHES[row["Thread"]]
+    gears, distances = gears_in(row), [row[title] for title in ("Drive-stud", "Stud-screw", "Drive-screw")]
     assert Counter(gears) <= Counter(inventory)
     check_fit(gears, [None if distance == "-" else Fraction(distance) for distance in distances])
 
     cut = Fraction(LEAD)
     for driver, driven in zip(gears[::2], gears[1::2]):
         cut *= Fraction(driver, driven)
+    number, unit = row["Pitch"].split()
     wanted = Fraction(number) if unit == "mm" else Fraction("25.4") / Fraction(number)
     error = LENGTH / wanted * (cut - wanted)
-    assert label == ("exact" if cut == wanted else "approximate")
-    assert abs(Fraction(cuts) - cut) <= Fraction("0.0000005")
-    assert abs(Fraction(shown_error) - error) < Fraction("0.000001")
-    assert abs(error) <= abs(Fraction(shown_error)) <= TOLERANCE
+    shown_error = Fraction(row["Error"])
+    assert row["Match"] == ("exact" if cut == wanted else "approximate")
+    assert abs(Fraction(row["Cuts"]) - cut) <= Fraction("0.0000005")
+    assert abs(shown_error - error) < Fraction("0.000001")
+    assert abs(error) <= abs(shown_error) <= TOLERANCE
 
 
-inventory, missing, labels = GEARS, set(), Counter()
-for line in run():
-    print(line)
-    cells = line.split()
-    if "-tooth" in line:
-        inventory = GEARS + [int(line.split("-tooth")[0].split()[-1])]
-        promised = int(cells[-2])
-        assert int(cells[0]) == len(missing)
-    elif cells and cells[0] in PITCHES:
-        assert cells[1:3] == PITCHES[cells[0]].split()
-        labels[cells[4]] += 1
-        if cells[4] == "missing":
-            missing.add(cells[0])
-        else:
-            check_setup(cells, inventory)
-            assert (cells[0] in missing) == (inventory is not GEARS)
+chart = checked_chart(JOB)
+print(chart.text)
+assert [(row["Thread"], row["Pitch"]) for row in chart.rows] == list(PITCHES.items())
+assert {row["Match"] for row in chart.rows + chart.gained} == {"exact", "approximate", "missing"}
 
-assert labels.keys() == {"exact", "approximate", "missing"}
-assert labels.total() == len(PITCHES) + promised
+missing = {row["Thread"] for row in chart.rows if row["Match"] == "missing"}
+for row in chart.rows:
+    if row["Thread"] not in missing:
+        check_setup(row, FULL_SET)
+
+assert (chart.advice.missing, chart.advice.promised) == (len(missing), len(chart.gained))
+for row in chart.gained:
+    assert row["Thread"] in missing
+    check_setup(row, FULL_SET + [chart.advice.teeth])

@@ -1,11 +1,13 @@
 #!/usr/bin/env python3
-"""Compares $PROGRAM's whole chart with the reference's, where tolerances are so loose that it's the fit that decides."""
-import random
+"""Compares $PROGRAM's whole chart with the reference's, where tolerances are so loose that the fit decides."""
+from compare import checked_chart
+from random_jobs import random_job, seeded_jobs
 
-from random_jobs import random_job
-from reference import checked_chart
 
-# The reference is slow on these, so they have few gears.
-jobs = [random_job(random.Random(seed), max_gears=10, tolerances=(0.05, 0.25, 1)) for seed in range(60)]
-lines = [line for job in jobs for line in checked_chart(job)]
-assert any("Add one" in line for line in lines)
+def loose_job(rng):
+    """The reference is slow on these, so they have few gears."""
+    return random_job(rng, max_gears=10, tolerances=(0.05, 0.25, 1))
+
+
+charts = [checked_chart(job) for job in seeded_jobs(loose_job, 60)]
+assert any(chart.advice for chart in charts)

@@ -1,30 +1,20 @@
 #!/usr/bin/env python3
 """Times $PROGRAM with a full set of gears and loose tolerances, where a mistyped limit lets little or nothing fit."""
-import json
-import os
 import random
-import subprocess
-from pathlib import Path
 
+from program import Chart, run
 from random_jobs import random_machine
-from reference import DISTANCES
+from sample_jobs import ANY_SIZE, FULL_SET, example, threads_of, with_limits
 
-MACHINE = json.loads((Path(__file__).parent.parent / "examples/lathe.json").read_text())["machine"]
 PITCHES = [f"{pitch} mm" for pitch in (0.5, 0.7, 0.8, 1, 1.25, 1.5, 1.75, 2, 2.5, 3)]
-MAX_SECONDS = 10  # many times what a job needs, so that a slow machine passes
+
+# These are many times what a job needs, so that a slow machine passes.
+MAX_SECONDS = 10
+MAX_SECONDS_FOR_ANY_SIZE = 60
 
 
-def chart(machine, tolerance):
-    source = json.dumps({
-        "machine": machine,
-        "gears": list(range(20, 121)),
-        "threads": [
-            {"name": f"T{number}", "pitch": pitch, "length_mm": 25, "tolerance_mm": tolerance}
-            for number, pitch in enumerate(PITCHES, 1)
-        ],
-    })
-    print(source, flush=True)
-    return subprocess.check_output([os.environ["PROGRAM"]], input=source, text=True, timeout=MAX_SECONDS)
+def job_for(machine, tolerance, pitches=PITCHES):
+    return {"machine": machine, "gears": FULL_SET, "threads": threads_of(pitches, length_mm=25, tolerance_mm=tolerance)}
 
 
 ALL_MISSING = """\
@@ -49,10 +39,15 @@ Two gears turn the screw the other way from four, so set the reverser to suit.
 Lengths are in mm. Error is over the whole length, and + means too long.
 """
 
-near = {"min": 45, "max": 200}
-too_far = {"drive_to_screw": {"min": 850, "max": 1100}, "drive_to_stud": near, "stud_to_screw": near}
+# With 850 typed for 85, no train reaches the lead screw, whatever the tolerance or the range of the extra gear.
+too_far = with_limits(example("lathe")["machine"], drive_to_screw=(850, 1100))
+with_roomy_stud = with_limits(too_far, drive_to_stud=(45, 200), stud_to_screw=(45, 200))
 for tolerance in (0.05, 2.5, 25):
-    assert chart(MACHINE | {"spacing_mm": too_far}, tolerance) == ALL_MISSING
+    assert run(job_for(with_roomy_stud, tolerance), timeout=MAX_SECONDS) == ALL_MISSING
+
+job = job_for(too_far, tolerance=0.25, pitches=[f"{count} tpi" for count in range(8, 28)]) | {"extra_gear": ANY_SIZE}
+chart = Chart(run(job, timeout=MAX_SECONDS_FOR_ANY_SIZE))
+assert chart.summary == "20 threads are missing. No single extra gear of 1 to 65535 teeth would help."
 
 # Any limit may have its point in the wrong place. The stud's may be so wide that it's the gears that fall short.
 for seed in range(12):
@@ -62,12 +57,12 @@ for seed in range(12):
     if seed % 2:
         spacing["drive_to_stud"]["max"] = spacing["stud_to_screw"]["max"] = 2000
 
-    for name in DISTANCES:
+    for name, limits in spacing.items():
         for slip in (10, 0.1):
-            limits = {end: round(slip * distance, 6) for end, distance in spacing[name].items()}
-            chart(machine | {"spacing_mm": spacing | {name: limits}}, tolerance=25)
+            slipped = round(slip * limits["min"], 6), round(slip * limits["max"], 6)
+            run(job_for(with_limits(machine, **{name: slipped}), tolerance=25), timeout=MAX_SECONDS)
 
 # Only the largest gears reach the lead screw, and only with an extra one.
 for least in (390, 400, 410):
-    barely = too_far | {"drive_to_screw": {"min": least, "max": 1100}, "stud_to_screw": {"min": 45, "max": 300}}
-    assert "Add one new" in chart(MACHINE | {"spacing_mm": barely}, tolerance=25)
+    barely = with_limits(with_roomy_stud, drive_to_screw=(least, 1100), stud_to_screw=(45, 300))
+    assert Chart(run(job_for(barely, tolerance=25), timeout=MAX_SECONDS)).advice.kind == "new"

@@ -1,23 +1,22 @@
 #!/usr/bin/env python3
 """Compares $PROGRAM's whole chart with the reference's on jobs with no extra_gear, and times it on very wide limits."""
-import json
-import random
-from pathlib import Path
-
-from random_jobs import random_job
-from reference import DISTANCES, checked_chart
+from compare import checked_chart
+from random_jobs import random_job, seeded_jobs
+from sample_jobs import FULL_SET, example, with_all_limits
 
 MAX_SECONDS = 30  # many times what a job needs, but less than trying every size takes at 100 m
 
-example = json.loads((Path(__file__).parent.parent / "examples/lathe.json").read_text())
-for widest in (9_999, 100_000):
-    machine = example["machine"] | {"spacing_mm": {name: {"min": 45, "max": widest} for name in DISTANCES}}
-    checked_chart(example | {"machine": machine, "gears": list(range(20, 121))}, timeout=MAX_SECONDS)
 
-lines = []
-for seed in range(60):
-    job = random_job(random.Random(seed))
+def job_with_no_range(rng):
+    job = random_job(rng)
     del job["extra_gear"]
-    lines += checked_chart(job)
+    return job
 
-assert any("Add one" in line for line in lines) and any("18 to 200" in line for line in lines)
+
+lathe = example("lathe")
+for widest in (9_999, 100_000):
+    machine = with_all_limits(lathe["machine"], 45, widest)
+    checked_chart(lathe | {"machine": machine, "gears": FULL_SET}, timeout=MAX_SECONDS)
+
+charts = [checked_chart(job) for job in seeded_jobs(job_with_no_range, 60)]
+assert any(chart.advice for chart in charts) and any("18 to 200" in chart.summary for chart in charts)

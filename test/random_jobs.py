@@ -1,13 +1,21 @@
 """Draws jobs for the scripts that compare charts with the reference's."""
+import random
+import sys
 from fractions import Fraction
 
-from reference import ANY_SIZE, INCH, millimeters
+from reference import INCH, millimeters
+from sample_jobs import ANY_SIZE
 
 LEADS = ["1.5 mm", "3 mm", "6 mm", "4 tpi", "8 tpi", "11.5 tpi", "1/4 in", "0.1 in", "9.424778 mm"]
 MODULES = [0.7, 1, 1.25, 1.411111, 1.5875, 2]
 PITCHES = [f"{pitch} mm" for pitch in (0.35, 0.5, 0.8, 1, 1.25, 1.75, 2.5, 4, "1/3", 3.141593)]
 PITCHES += [f"{count} tpi" for count in (4.5, 8, 11.5, 13, 19, 20, 27, 32, 56)]
 PITCHES += ["3/16 in", "1/12 in", "0.025 in"]
+
+
+def seeded_jobs(draw, count):
+    """Draws one job for each seed. A number on the script's command line takes the place of the count."""
+    return [draw(random.Random(seed)) for seed in range(int(sys.argv[1]) if sys.argv[1:] else count)]
 
 
 def random_machine(rng):

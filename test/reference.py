@@ -5,8 +5,6 @@ finds the products A*C and B*D whose ratio is within tolerance, and tries every 
 size as an idler.
 """
 import json
-import os
-import subprocess
 from bisect import bisect_left, bisect_right
 from collections import Counter, defaultdict
 from decimal import Decimal
@@ -16,7 +14,6 @@ from math import ceil, floor, prod
 
 INCH = Fraction("25.4")
 DISTANCES = ["drive_to_stud", "stud_to_screw", "drive_to_screw"]
-ANY_SIZE = {"min": 1, "max": 65535}
 
 
 def millimeters(pitch):
@@ -237,14 +234,3 @@ class Reference:
         if "Error" in titles:
             lines.append("Error is in mm for each 100 mm of thread, and + means too long.")
         return lines
-
-
-def checked_chart(job, timeout=None):
-    """Runs $PROGRAM on the job, and returns the lines that it prints, once they agree with the reference's."""
-    source = json.dumps(job)
-    lines = subprocess.check_output([os.environ["PROGRAM"]], input=source, text=True, timeout=timeout).splitlines()
-    legend = max(index for index, line in enumerate(lines) if not line)
-    printed = [" ".join(line.split()) for line in lines[:legend] if line and not line.startswith("Thread ")]
-    for got, expected in zip(printed, Reference(source).chart(), strict=True):
-        assert got == expected, f"printed:  {got}\nexpected: {expected}\njob: {source}"
-    return lines

@@ -1,47 +1,40 @@
 #!/usr/bin/env python3
 """Compares $PROGRAM's whole chart with the reference's, on seeded jobs of a real size. Pass a number to try more."""
-import json
-import random
-import sys
-from collections import Counter
-from pathlib import Path
-
-from random_jobs import PITCHES, random_job
-from reference import ANY_SIZE, DISTANCES, checked_chart
+from compare import checked_chart
+from program import gears_in
+from random_jobs import PITCHES, random_job, seeded_jobs
+from sample_jobs import ANY_SIZE, FULL_SET, example, threads_of, with_all_limits
 
 
 def outcomes(chart):
-    """Yields the kinds of line that a chart has."""
-    for cells in map(str.split, chart):
-        if "Add" in cells:
-            yield f"{cells[-7]} gear"
-            yield "gear above 127" if int(cells[-6].removesuffix("-tooth")) > 127 else "gear up to 127"
-        elif cells[4:5] in (["exact"], ["approximate"]):
-            yield f"{cells[4]} {cells[2]}"
-            yield "two gears" if cells[6] == "-" else "four gears"
-        elif "help." in cells:
-            yield "no gear helps"
+    """Yields the kinds of setup and advice that a chart has."""
+    for row in chart.setups():
+        _, unit = row["Pitch"].split()
+        yield f"{row['Match']} {unit}"
+        yield f"{len(gears_in(row))} gears"
+
+    if chart.advice:
+        yield f"{chart.advice.kind} gear"
+        yield "gear above 127" if chart.advice.teeth > 127 else "gear up to 127"
+    elif chart.summary.endswith("would help."):
+        yield "no gear helps"
 
 
-example = json.loads((Path(__file__).parent.parent / "examples/lathe.json").read_text())
-checked_chart(example)
+lathe = example("lathe")
+checked_chart(lathe)
 
 # With a full set and no tolerance, many threads are missing and many gears would help.
-spacing = {name: {"min": 60, "max": 200} for name in DISTANCES}
 checked_chart({
-    "machine": example["machine"] | {"lead": "4 tpi", "spacing_mm": spacing},
-    "gears": list(range(20, 121)),
+    "machine": with_all_limits(lathe["machine"], 60, 200) | {"lead": "4 tpi"},
+    "gears": FULL_SET,
     "extra_gear": ANY_SIZE,
-    "threads": [{"name": "t", "pitch": pitch, "length_mm": 100} for pitch in PITCHES],
+    "threads": threads_of(PITCHES, length_mm=100),
 })
 
-seen = Counter()
-for seed in range(int(sys.argv[1]) if sys.argv[1:] else 60):
-    seen.update(outcomes(checked_chart(random_job(random.Random(seed)))))
+seen = {outcome for job in seeded_jobs(random_job, 60) for outcome in outcomes(checked_chart(job))}
 
 # Jobs in which nothing could be cut would agree too.
-print(seen)
-assert seen.keys() == {
+assert seen == {
     *(f"{label} {unit}" for label in ("exact", "approximate") for unit in ("mm", "in", "tpi")),
-    "two gears", "four gears", "new gear", "more gear", "gear above 127", "gear up to 127", "no gear helps",
-}
+    "2 gears", "4 gears", "new gear", "more gear", "gear above 127", "gear up to 127", "no gear helps",
+}, seen
