@@ -14,14 +14,19 @@
 Each of these holds for two, three and four gears.
 
 ## Other rules
-- All three shafts pass through both planes of gears, and each gear has to clear the two shafts that it isn't on. With four gears, A and D are in different planes, so they may overlap.
+- Gears mesh at exactly the module times half their teeth in all, with no play of their own. On fixed shafts, a row that shows less than `max` runs loose by the difference.
+- All three shafts pass through both planes of gears, and their centers form a triangle, which may be flat. With four gears, A and D are in different planes, so they may overlap.
 - A value that's exactly at a spacing limit, the clearance or the tolerance is accepted.
 - With three or four gears, the chart sets the drive shaft and the lead screw as far apart as their limits and the gears allow.
 - Of two setups that are as accurate, the one with fewer gears wins, then the one with fewer teeth in all, and then the one with the smaller A, B or C. An idler counts as a gear, and as B.
-- Of two extra gears that give as many threads, the one that cuts more of them exactly wins, and then the smaller. A gear that would only improve a thread that's already possible isn't recommended.
+- A machine with no `direction` is taken to have a reverser, so the chart and the plate remind the operator to set it. With a reverser, hand doesn't affect the choice of gears. With none, it limits the extra gear's setups too.
+- A gear is module × (teeth − 2.5) across its roots. One that's owned is used whatever its roots, and another copy of it may be recommended if it's in the range.
+- The extra gear may serve in any place, including the idler's. One that would only improve a thread that's already possible isn't recommended.
+- Of two extra gears that give as many threads, the one that cuts more of them exactly wins, and then the smaller.
 - If no extra gear helps, the chart names the whole range, even where some of its sizes can't be mounted.
-- A machine with no `direction` is taken to have a reverser, so the chart and the plate show no hands, and remind the operator to set it.
-- A gear has 1 to 65,535 teeth, and a pitch about 18 digits at most. A longer number, a field that isn't known and a field that's `null` are refused, and never rounded or skipped.
-- Threads are listed in the job's order, and two may have the same name.
-- A pitch that's missing for one thread still has a row on the plate if another thread's tolerance allows it.
-- A plate with no rows has no `Reverser` title, since there's nothing to set.
+- Threads are listed in the job's order, and two may have the same name. The pitch that's cut is rounded to the nearest millionth, and an error has six places.
+- The plate drops a row as a repeat only if it's the same word for word, so `10 tpi` and `0.1 in` both stay. A pitch that's missing for one thread still has a row if another thread's tolerance allows it.
+- The plate has `Hand` after `Pitch` if the machine has a `direction`, `Error` after `D` if any row is approximate, and `Reverser` last if there's one to set. With no rows, its titles stand alone, without `Reverser`.
+- The plate says to set A and D as far apart as they'll go, unless the two limits of `drive_to_screw` are equal.
+- A gear has 1 to 65,535 teeth, and a pitch about 18 digits at most. A longer number, a field that isn't known and a field that's `null` are refused, and never rounded or skipped. So is a thread that gives `hand`, even `right`, on a machine with no `direction`.
+- Besides the exit codes in README.md, a missing `main.foreign` gives 2, a page that can't be written 3, and a crash in Python 101. A closed pipe ends the program quietly with 141.
